@@ -1,0 +1,97 @@
+// A formula as a tree, and how to write it out again.
+import ./value { Value }
+
+pub data Formula {
+  expr: Expr,
+  reads: List<Reference>,  // each attribute that it names, whichever way its `if`s go
+  line: Int,
+}
+
+pub data Reference { place: Place, name: Text }
+
+// Which pipe a name belongs to. Inside a gathering, `above` is each branch in turn.
+pub table Place | prefix: Str {
+  here          | ""
+  below         | "below."
+  above         | "above."
+}
+
+pub type Expr =
+  | literal(Value, spelling: Text)
+  | attribute(Reference)
+  | fact(Place, Fact)
+  | group(Expr)
+  | negative(Expr)
+  | opposite(Expr)
+  | chain(Expr, List<Link>)  // Its operators bind equally, and apply from left to right.
+  | choice(condition: Expr, chosen: Expr, otherwise: Expr)
+  | builtin(Builtin, List<Expr>)
+  | gather(Gathering, term: Expr, extra: Expr?)
+
+pub data Link { operator: Operator, operand: Expr }
+
+// What every pipe knows about itself from the plan.
+pub type Fact = pipe | kind | branches | at_outlet
+
+// From the loosest to the tightest.
+pub type Binding = either | both | comparing | adding | multiplying | raising
+
+pub table Operator | symbol: Str | binding: Binding {
+  either           | "or"        | :either
+  both             | "and"       | :both
+  equal            | "=="        | :comparing
+  unequal          | "!="        | :comparing
+  less             | "<"         | :comparing
+  at_most          | "<="        | :comparing
+  greater          | ">"         | :comparing
+  at_least         | ">="        | :comparing
+  plus             | "+"         | :adding
+  minus            | "-"         | :adding
+  times            | "*"         | :multiplying
+  divide           | "/"         | :multiplying
+  power            | "^"         | :raising
+}
+
+pub type Builtin = min | max | abs | sqrt | round | floor | ceil
+
+// The ways to combine one term from each branch above.
+pub type Gathering = sum | count | highest | lowest | any | all
+
+pub fn Reference.written(self) -> Text { "{@place.prefix}{@name}" }
+
+pub fn Expr.written(self) -> Text { @written_with(_ => none) }
+
+// Writes the formula out, with any part that `substitute` has a text for replaced by that.
+pub fn Expr.written_with(self, substitute: fn(Expr) -> Text?) -> Text {
+  if substitute(self) is some(text) { return text }
+
+  match self {
+    :literal(_, spelling) => spelling
+    :attribute(reference) => reference.written()
+    :fact(place, fact) => "{place.prefix}{fact.name}"
+    :group(inner) => "({inner.written_with(substitute)})"
+    :negative(inner) => "-{inner.written_with(substitute)}"
+    :opposite(inner) => "not {inner.written_with(substitute)}"
+    :chain(first, links) => {
+      var text = first.written_with(substitute)
+      for link in links {
+        text.add(" {link.operator.symbol} {link.operand.written_with(substitute)}")
+      }
+
+      text
+    }
+    :choice(condition, chosen, otherwise) => {
+      start = "if {condition.written_with(substitute)} then {chosen.written_with(substitute)}"
+      "{start} else {otherwise.written_with(substitute)}"
+    }
+    :builtin(builtin, arguments) => written_call(builtin.name, arguments, substitute)
+    :gather(gathering, term, extra) => {
+      rest = if extra is some(more) { ", {more.written_with(substitute)}" } else { "" }
+      "{gathering.name}({term.written_with(substitute)}{rest})"
+    }
+  }
+}
+
+fn written_call(name: Str, arguments: [Expr], substitute: fn(Expr) -> Text?) -> Text {
+  "{name}({arguments.map(argument => argument.written_with(substitute)).join(", ")})"
+}

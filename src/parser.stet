@@ -1,0 +1,166 @@
+// Reads one formula, by recursive descent.
+import ./formula {
+  Binding, Builtin, Expr, Fact, Formula, Gathering, Link, Operator, Place, Reference,
+}
+import ./mistake { Mistake }
+import ./number
+import ./source { Statement }
+import ./value { Value }
+
+const keywords: List<Text> = [
+  "if", "then", "else", "and", "or", "not", "yes", "no", "above", "below",
+]
+
+pub fn is_reserved(name: Str) -> Bool { keywords.has(name) or Fact.from_name(name) is not none }
+
+// Where the parser stands with respect to a gathering, such as `sum(…)`.
+type Gathered = outside | term_lacks_branch | term_has_branch
+
+type Parser { input: Statement, reads: List<Reference> = [], gathered: Gathered = :outside }
+
+// Reads the rest of a statement as a formula.
+pub fn parse(take input: Statement) -> Formula {
+  line = input.first_line()
+  var parser = Parser { input }
+  expr = parser.expression() catch TooDeep {} {
+    fail Mistake { line, message: "this formula is nested too deeply" }
+  }
+
+  parser.input.need_end()
+  Formula { expr, reads: parser.reads, line }
+}
+
+fn Parser.expression(edit self) -> Expr { @bound_by(:either) }
+
+// Reads a formula whose operators bind at least this tightly. All nesting comes through here.
+fn Parser.bound_by(edit self, binding: Binding) -> Expr {
+  max_depth 1000
+
+  if binding == :comparing and @input.eat("not") { return :opposite(@bound_by(:comparing)) }
+  if binding == :raising and @input.eat("-") { return :negative(@bound_by(:raising)) }
+
+  first = @operand(binding)
+  var links = List<Link>()
+  while Operator.all.first_where(it => it.binding == binding and @input.sees(it.symbol))
+      is some(operator) {
+    @input.need(operator.symbol)
+    if binding == :comparing and not links.is_empty() {
+      fail @input.mistake("two comparisons have to be joined by `and`")
+    }
+
+    // Powers group from the right, as on paper.
+    operand = if binding == :raising { @bound_by(:raising) } else { @operand(binding) }
+    links.push(Link { operator, operand })
+  }
+
+  if @input.sees("=") { fail @input.mistake("write `==` to compare two things") }
+  if links.is_empty() { first } else { :chain(first, links) }
+}
+
+fn Parser.operand(edit self, binding: Binding) -> Expr {
+  if Binding.all.get(Int(binding) + 1) is some(tighter) { @bound_by(tighter) } else { @primary() }
+}
+
+fn Parser.primary(edit self) -> Expr {
+  if @input.eat_kind(:number) is some(digits) {
+    figure = number.read(digits) else fail @input.mistake("{digits} is too large")
+    return :literal(:number(figure), digits)
+  }
+
+  if @input.eat_kind(:quoted) is some(text) { return text_literal(text) }
+  if @input.eat("yes") { return :literal(:truth(true), "yes") }
+  if @input.eat("no") { return :literal(:truth(false), "no") }
+  if @input.eat("if") { return @choice() }
+  if @input.eat("below") { return @neighbor(:below) }
+  if @input.eat("above") { return @neighbor(:above) }
+  if @input.eat("(") {
+    inner = @expression()
+    @input.need(")")
+    return :group(inner)
+  }
+
+  if keywords.any(keyword => @input.sees(keyword)) { fail @input.expected("a value") }
+  name = @input.need_word("a value")
+  if @input.eat("(") { @call(name) } else { @reference(:here, name) }
+}
+
+fn text_literal(text: Str) -> Expr {
+  literal = Value.text(text)
+  :literal(literal, literal.written())
+}
+
+fn Parser.choice(edit self) -> Expr {
+  condition = @expression()
+  @input.need("then")
+  chosen = @expression()
+  @input.need("else")
+  :choice(condition, chosen, @expression())
+}
+
+fn Parser.neighbor(edit self, place: Place) -> Expr {
+  @input.need(".")
+  name = @input.need_word("an attribute's name")
+  if place == :above {
+    if @gathered == :outside {
+      fail @input.mistake(
+        "a pipe may have several branches, so gather them, as in sum(above.{name})"
+      )
+    }
+
+    @gathered = :term_has_branch
+  }
+
+  @reference(place, name)
+}
+
+fn Parser.reference(edit self, place: Place, name: Str) -> Expr {
+  if Fact.from_name(name) is some(fact) { return :fact(place, fact) }
+  reference = Reference { place, name }
+  @reads.push_unique(reference)
+  :attribute(reference)
+}
+
+fn Parser.call(edit self, name: Str) -> Expr {
+  if Gathering.from_name(name) is some(gathering) { return @gather(gathering) }
+  builtin = Builtin.from_name(name) else fail @input.mistake("there's no function called {name}")
+  arguments = @arguments()
+  if builtin is :min | :max {
+    if arguments.size < 2 { fail @input.mistake("{name} takes two or more values") }
+  } else if arguments.size != 1 {
+    fail @input.mistake("{name} takes 1 value")
+  }
+
+  :builtin(builtin, arguments)
+}
+
+fn Parser.arguments(edit self) -> List<Expr> {
+  var arguments: List<Expr> = [@expression()]
+  while @input.eat(",") { arguments.push(@expression()) }
+  @input.need(")")
+  arguments
+}
+
+// A gathering inside another would count each branch once for every branch, so it's refused.
+fn Parser.gather(edit self, gathering: Gathering) -> Expr {
+  if @gathered != :outside {
+    fail @input.mistake(
+      "{gathering.name}(…) is inside another gathering, so give it a name of its own"
+    )
+  }
+
+  @gathered = :term_lacks_branch
+  term = @expression()
+  if @gathered == :term_lacks_branch {
+    fail @input.mistake("{gathering.name}(…) gathers from the branches, so it needs an above.NAME")
+  }
+
+  @gathered = :outside
+  extra: Expr? = if gathering is :highest | :lowest and @input.eat(",") {
+    @expression()
+  } else {
+    none
+  }
+
+  @input.need(")")
+  :gather(gathering, term, extra)
+}

@@ -1,0 +1,50 @@
+fn refusal(text: Str) -> Text {
+  _ = read(text) catch mistake { return "{mistake.line}: {mistake.message}" }
+  "accepted"
+}
+
+fn formula_of(kind: Kind, name: Str) -> Text? { (try kind.attribute(name)?.formula).expr.written() }
+
+const two_kinds = """
+  kind tile
+    input length
+    input soil as text = "clay"
+    fall = grade * length
+    width = 1
+  kind main like tile
+    grade = 0.001
+    width = 2
+  """
+
+test "a kind takes its parent's formulas, replaces some and fills its gaps" {
+  [tile, main] = read(two_kinds).kinds else panic("those are two kinds")
+  expect formula_of(main, "fall") == "grade * length" and formula_of(main, "length") is none
+  expect formula_of(main, "width") == "2" and formula_of(tile, "width") == "1"
+  expect main.attribute("soil")?.input == :text and main.attribute("fall")?.input is none
+  expect main.gap() is none
+  expect tile.gap() == Mistake { line: 4, message: "the kind tile has no grade" }
+}
+
+test "the table has the columns that are asked for, or else every attribute" {
+  expect read("show fall to 2,\n  soil\n{two_kinds}").columns
+    == [Column { name: "fall", places: 2 }, Column { name: "soil" }]
+  expect read(two_kinds).columns.map(column => column.name)
+    == ["length", "soil", "fall", "width", "grade"]
+}
+
+test "a misspelled name is refused" {
+  expect refusal("kind a\n  x = 1\n  y = z") == "3: the kind a has no z"
+  expect refusal("kind a\n  x = below.z") == "2: no kind of pipe has an attribute called z"
+  expect refusal("kind a\nshow z") == "2: no kind of pipe has an attribute called z"
+  expect refusal("kind a like b") == "1: no kind called b is defined above"
+}
+
+test "other mistakes" {
+  expect refusal("") == "1: no kind of pipe is defined"
+  expect refusal("x = 1").ends_with("but found `x`")
+  expect refusal("kind a\nkind a") == "2: a is defined twice"
+  expect refusal("kind a\n  x = 1\n  input x") == "3: x is defined twice in a"
+  expect refusal("kind a\n  branches = 1").starts_with("2: `branches` already has a meaning")
+  expect refusal("kind a\n  x") == "2: expected `=`, but the line ends"
+  expect refusal("kind a\n  x = 1\nshow x to 10").ends_with("from 0 to 9")
+}

@@ -1,0 +1,164 @@
+// Works out one formula at one pipe. Attributes are only looked up here, and never computed.
+import ./field { Cell, Field }
+import ./formula { Builtin, Expr, Fact, Gathering, Link, Operator, Place, Reference }
+import ./number { Number }
+import ./value { Value }
+
+pub type Outcome = known(Value) | unknown(Fault)
+
+pub type Fault =
+  | problem(Text)  // The formula itself has no answer, for this reason.
+  | blocked(Cell)  // It depends on this cell, which has a problem.
+
+pub data Scope {
+  field: read Field,
+  outcomes: [Outcome?],
+  pipe: Size,
+  branch: Size? = none,  // what `above` stands for
+}
+
+pub fn Scope.outcome(self, expr: Expr) -> Outcome {
+  :known(@value(expr)) catch fault { :unknown(fault) }
+}
+
+pub fn Scope.value(self, expr: Expr) -> Value fails Fault {
+  match expr {
+    :literal(literal, _) => literal
+    :attribute(reference) => @attribute(reference)
+    :fact(place, fact) => @fact(@pipe_at(place), fact)
+    :group(inner) => @value(inner)
+    :negative(inner) => :number(@number(inner).negated())
+    :opposite(inner) => :truth(not @truth(inner))
+    :chain(first, links) => @chain(first, links)
+    :choice(condition, chosen, otherwise) => if @truth(condition) {
+      @value(chosen)
+    } else {
+      @value(otherwise)
+    }
+    :builtin(builtin, arguments) =>
+      :number(apply_builtin(builtin, arguments.map(it => @number(it))))
+    :gather(gathering, term, extra) => {
+      var terms = @branches().map(branch => Scope { ..self, branch }.value(term))
+      if extra is some(more) { terms.push(@value(more)) }
+      gather(gathering, terms)
+    }
+  } catch number.Undefined(undefined) {
+    fail Fault.problem(undefined.message)
+  }
+}
+
+pub fn Scope.number(self, expr: Expr) -> Number { as_number(@value(expr)) }
+pub fn Scope.truth(self, expr: Expr) -> Bool { as_truth(@value(expr)) }
+pub fn Scope.branches(self) -> [Size] { @field.plan.tree.above[@pipe] }
+
+fn Scope.pipe_at(self, place: Place) -> Size {
+  match place {
+    :here => @pipe
+    :below =>
+      @field.plan.tree.below[@pipe] else fail Fault.problem("there's no pipe below the outlet")
+    :above => @branch else panic("the parser only allows `above` in a gathering")
+  }
+}
+
+fn Scope.attribute(self, reference: Reference) -> Value {
+  pipe = @pipe_at(reference.place)
+  cell = @field.find_cell(pipe, reference.name) else fail Fault.problem(
+    "{@field.pipe_name(pipe)} is of the kind {@field.kind(pipe).name}, which has no {reference.name}"
+  )
+  match @outcomes[cell] else panic("a cell is computed before those that read it") {
+    :known(known) => known
+    :unknown(:problem(_)) => fail Fault.blocked(cell)
+    :unknown(:blocked(cause)) => fail Fault.blocked(cause)
+  }
+}
+
+fn Scope.fact(self, pipe: Size, fact: Fact) -> Value {
+  match fact {
+    :pipe => :text(@field.pipe_name(pipe))
+    :kind => :text(@field.kind(pipe).name)
+    :branches => :number(number.whole(@field.plan.tree.above[pipe].size))
+    :at_outlet => :truth(pipe == @field.plan.tree.outlet)
+  }
+}
+
+// `and` and `or` stop as soon as their answer is settled, so the left side can guard the right.
+fn Scope.chain(self, first: Expr, links: [Link]) -> Value {
+  var so_far = @value(first)
+  for link in links {
+    if link.operator == :either and as_truth(so_far) { return so_far }
+    if link.operator == :both and not as_truth(so_far) { return so_far }
+    so_far = apply(link.operator, so_far, @value(link.operand))
+  }
+
+  so_far
+}
+
+fn apply(operator: Operator, left: Value, right: Value) -> Value {
+  match operator {
+    :either => :truth(as_truth(left) or as_truth(right))
+    :both => :truth(as_truth(left) and as_truth(right))
+    :equal => :truth(is_equal(left, right))
+    :unequal => :truth(not is_equal(left, right))
+    :less => :truth(as_number(left).is_below(as_number(right)))
+    :at_most => :truth(not as_number(right).is_below(as_number(left)))
+    :greater => :truth(as_number(right).is_below(as_number(left)))
+    :at_least => :truth(not as_number(left).is_below(as_number(right)))
+    :plus => :number(as_number(left).plus(as_number(right)))
+    :minus => :number(as_number(left).minus(as_number(right)))
+    :times => :number(as_number(left).times(as_number(right)))
+    :divide => :number(as_number(left).divided_by(as_number(right)))
+    :power => :number(as_number(left).to_power(as_number(right)))
+  }
+}
+
+fn is_equal(left: Value, right: Value) -> Bool {
+  match (left, right) {
+    (:number(a), :number(b)) => a.is_same(b)
+    (:text(_), :text(_)) | (:truth(_), :truth(_)) => left == right
+    else => fail Fault.problem("{left.written()} can't be compared with {right.written()}")
+  }
+}
+
+fn apply_builtin(builtin: Builtin, arguments: [Number]) -> Number {
+  match builtin {
+    :min => lowest(arguments)
+    :max => highest(arguments)
+    :abs => arguments[0].abs()
+    :sqrt => arguments[0].sqrt()
+    :round => arguments[0].rounded(:half_up)
+    :floor => arguments[0].rounded(:floor)
+    :ceil => arguments[0].rounded(:ceiling)
+  }
+}
+
+fn gather(gathering: Gathering, terms: [Value]) -> Value {
+  match gathering {
+    :sum => :number(number.total(terms.map(term => as_number(term))))
+    :highest => :number(highest(terms.map(term => as_number(term))))
+    :lowest => :number(lowest(terms.map(term => as_number(term))))
+    :count => :number(number.whole(count_yes(terms)))
+    :any => :truth(count_yes(terms) > 0)
+    :all => :truth(count_yes(terms) == terms.size)
+  }
+}
+
+fn count_yes(terms: [Value]) -> Int { terms.map(term => as_truth(term)).count(truth => truth) }
+
+fn highest(numbers: [Number]) -> Number {
+  numbers.max_by(it => it.units)
+    else fail Fault.problem("there's no branch above to be the highest")
+}
+
+fn lowest(numbers: [Number]) -> Number {
+  numbers.min_by(it => it.units) else fail Fault.problem("there's no branch above to be the lowest")
+}
+
+fn as_number(value: Value) -> Number {
+  :number(number) = value else fail Fault.problem("{value.written()} isn't a number")
+  number
+}
+
+fn as_truth(value: Value) -> Bool {
+  :truth(truth) = value else fail Fault.problem("{value.written()} isn't yes or no")
+  truth
+}

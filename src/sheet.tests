@@ -1,0 +1,106 @@
+import ./samples { field_of, five_pipes }
+
+fn described(sheet: Sheet, pipe: Size) -> Text {
+  cell = sheet.field.find_cell(pipe, "x") else return "-"
+  match sheet.outcome(cell) {
+    :known(known) => known.written()
+    :unknown(:problem(reason)) => "({reason})"
+    :unknown(:blocked(cause)) => "({sheet.field.cell_name(cause)})"
+  }
+}
+
+// Returns each pipe's x, in the order of the plan.
+fn column(rules_text: Str, plan_text: Str = five_pipes) -> Text {
+  laid = field_of(rules_text, plan_text)
+  worked = Sheet.new(laid)
+  List.filled_by(laid.pipe_count(), pipe => described(worked, pipe)).join(" ")
+}
+
+// The pipes are L1, A, L2, B and L3.
+fn across(formula: Str) -> Text { column("kind tile\n  x = {formula}\n  input own") }
+
+fn alone(formula: Str) -> Text {
+  column("kind tile\n  x = {formula}", "pipe,kind,into\nA,tile,")
+}
+
+test "arithmetic and logic" {
+  expect alone("10 - 2 - 3 * 4 / 8") == "6.5" and alone("-2 ^ 2 + 2 ^ 3 ^ 2") == "508"
+  expect alone("min(3, 1, 2) + max(3, 5) * 10 + abs(-100) + sqrt(1000000)") == "1151"
+  expect alone("round(2.5) * 100 + floor(1.9) * 10 + ceil(1.1)") == "312"
+  expect alone("1 < 2 and 2 <= 2 and 3 > 2 and 2 >= 2 and 1 != 2 and 1 / 3 * 3 == 1") == "yes"
+  expect alone("2 < 2 or 3 <= 2 or 2 > 2 or 1 >= 2 or not yes or kind != \"tile\"") == "no"
+  expect alone("if no then 1 / 0 else pipe") == `"A"`
+  expect alone("(no and 1 / 0 > 1) or yes or below.at_outlet") == "yes"
+}
+
+test "totals gather toward the outlet, and depths pass back up" {
+  expect across("own + sum(above.x)") == "1 31 2 11 4"
+  expect across("if at_outlet then 100 else below.x - own") == "91 100 90 92 96"
+  expect across("highest(above.own, 3)") == "3 8 3 3 3"
+  expect across("if branches > 0 then lowest(above.own) else 0") == "0 4 0 1 0"
+  expect across("count(above.own * 4 >= own)") == "0 2 0 1 0"
+  expect across("any(above.branches > 0)") == "no yes no no no"
+  expect across("all(above.own > 1)") == "yes yes yes no yes"
+}
+
+test "the order follows from the formulas, however often it turns round" {
+  expect column("""
+    kind tile
+      x = share + sum(above.x)
+      share = own / whole * 31
+      whole = if at_outlet then area else below.whole
+      area = own + sum(above.area)
+      input own
+    """)
+    == "1 31 2 11 4"
+}
+
+test "a formula with no answer says why" {
+  expect alone("1 / 0") == "(it divides by zero)"
+  expect alone("below.x") == "(there's no pipe below the outlet)"
+  expect alone("highest(above.x)") == "(there's no branch above to be the highest)"
+  expect alone("kind + 1") == `("tile" isn't a number)`
+  expect alone("yes and 1") == "(1 isn't yes or no)"
+  expect alone("kind == 1") == `("tile" can't be compared with 1)`
+}
+
+test "a total is unknown if a branch is, and other pipes carry on" {
+  expect across("1 / (own - 2) + sum(above.x)") == "-1 (L2.x) (it divides by zero) (L2.x) 0.5"
+  expect column("kind a\n  x = sum(above.x)\nkind b", "pipe,kind,into\nA,a,\nB,b,A")
+    == "(B is of the kind b, which has no x) -"
+}
+
+test "a value in the plan stands in for a formula" {
+  expect column("kind a\n  input x = 1 + sum(above.x)", "pipe,kind,into,x\nA,a,,\nB,a,A,7\nC,a,B,")
+    == "8 7 1"
+}
+
+// Each pipe drains into an earlier one, and the plan lists them from either end.
+test "a total has each pipe upstream once" (joins: List<(u8, i16)>, is_reversed: Bool) {
+  var below: List<Int?> = [none], shares: List<Int> = [1]
+  for (into, share) in joins {
+    below.push(into % below.size)
+    shares.push(share)
+  }
+
+  var totals = List.filled(below.size, 0), rows = List<Text>()
+  for pipe, share in shares {
+    var at: Int? = pipe
+    while at is some(reached) {
+      totals[reached] += share
+      at = below[reached]
+    }
+
+    rows.push("P{pipe},tile,{below[pipe].map(into => "P{into}") else ""},{share}")
+  }
+
+  if is_reversed {
+    rows.reverse()
+    totals.reverse()
+  }
+
+  expect column(
+    "kind tile\n  input own\n  x = own + sum(above.x)",
+    "pipe,kind,into,own\n{rows.join("\n")}",
+  ) == totals.map(total => "{total}").join(" ")
+}

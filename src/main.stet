@@ -1,48 +1,67 @@
-// program [FILE]
-//
-// Reads the named file, or standard input if there's none, passes the bytes to the rules module,
-// and writes the result to standard output.
+// The command: it reads the two files, and prints what the other modules make of them.
 import cli
 import io
-import system
+import ./circle
+import ./field { Field }
+import ./mistake { Mistake }
+import ./plan
+import ./report { Report }
+import ./rules
+import ./sheet { Sheet }
 
-// Reads a file, and writes the result.
-data Options { file: cli.File? }
+// Evaluates your own formulas across a plan of field drains.
+data Options { command: Command }
 
-Options is cli.Cli { file as "FILE" }
+type Command =
+  | report(rules: cli.File, plan: cli.File)  // print sizes, depths, materials and failed checks
 
-// The ways that a run can fail. Each one holds the message for the user.
-type Failure = read_failed(Text) | write_failed(Text)
+Options is cli.Cli { command as "COMMAND" }
 
-// This keeps the whole input in memory. If it may be large, use the reader's `each_line` instead.
-fn read_input(file: cli.File?) -> List<u8> {
-  reader = if file is some(named) { io.reader(named.path()) } else { io.stdin() }
-  reader.read_all()
+table Exit    | code: u8 {
+  sound       | 0
+  unsound     | 1  // A check failed, or something couldn't be worked out.
+  refused     | 2
+  output_lost | 3
 }
 
-// If you add commands that change saved data, have them all save through one function, and check
-// your rules about that data there (`stet doc PROVE-MORE.change`).
-fn run(options: Options) {
-  input = read_input(options.file) catch e { fail Failure.read_failed("{e}") }
-  output = input
-  io.with_stdout(printer => printer(output)) catch e {
-    fail Failure.write_failed("the output is incomplete: {e.text()}")
+// Why there's nothing to print.
+data Refusal { message: Text }
+
+fn read_text(file: cli.File) -> Text {
+  io.read_text(file.path()) catch e { fail Refusal { message: "{e}" } }
+}
+
+fn refuse(file: cli.File, mistake: Mistake) -> Refusal {
+  Refusal { message: "{file.text()}:{mistake.line}: {mistake.message}" }
+}
+
+fn load(rules_file: cli.File, plan_file: cli.File) -> Field {
+  known = rules.read(read_text(rules_file)) catch Mistake(e) { fail refuse(rules_file, e) }
+  laid = plan.read(read_text(plan_file), known) catch Mistake(e) { fail refuse(plan_file, e) }
+  Field.new(known, laid)
+}
+
+fn work_out(field: Field) -> Sheet {
+  Sheet.new(field) catch found { fail Refusal { message: circle.describe(field, found) } }
+}
+
+fn run(command: Command) -> Report {
+  match command {
+    :report(rules_file, plan_file) => report.write(work_out(load(rules_file, plan_file)))
   }
 }
 
-// Prints the message on standard error, with any control characters escaped, and returns the code.
-fn report_error(exit_code: u8, message: Str) -> u8 {
-  io.report(exit_code, "program: {system.unquoted_line(message)}")
+fn stop(exit: Exit, message: Str) -> u8 {
+  io.print_error("drains: {message}")
+  exit.code
 }
 
 fn main() -> u8 {
-  options = cli.read<Options>("program") catch e { return cli.report(e) }
-  run(options) catch failure {
-    return match failure {
-      :read_failed(message) => report_error(2, message)
-      :write_failed(message) => report_error(3, message)
-    }
+  options = cli.read<Options>("drains") catch e { return cli.report(e) }
+  output = run(options.command) catch refusal { return stop(:refused, refusal.message) }
+  io.with_stdout(add => add(output.text)) catch e {
+    return stop(:output_lost, "the output is incomplete: {e}")
   }
 
-  0
+  if output.is_sound { Exit.sound.code } else { Exit.unsound.code }
 }

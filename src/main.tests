@@ -1,81 +1,101 @@
-// These tests run the real main on a simulated machine. Add your spec's examples here.
-import tasks
-import server/scenarios { CommandResult, check_concurrent, run_command, start_command }
-import ./rules
+// These tests run the real main on a simulated machine.
+import server/scenarios { CommandResult, run_command, start_command }
+import ./samples { five_pipes }
 
-// Runs a test's commands on a machine that starts with these files.
-fn with_tool(scene: fn()) {
-  scenarios.run(main, autostart: false, files: [("in", "a\nb\n")], scene)
+// Runs a test's commands on a machine that has the files `rules` and `plan`.
+fn with_files(rules_text: Str, plan_text: Str = five_pipes, scene: fn()) {
+  scenarios.run(main, autostart: false, files: [("rules", rules_text), ("plan", plan_text)], scene)
 }
 
-// Commands that may run at the same time on the same files. List every command that writes, and one
-// that reads. The test pauses one command at each of its file operations in turn, and runs the
-// other meanwhile. If two runs never share a file, delete this table and its test.
-table Concurrent | arguments: Str {
-  read           | "in"
+fn refused(message: Str) -> CommandResult {
+  CommandResult { exit_code: 2, stderr: "drains: {message}\n" }
 }
 
-test "two commands at once act as if one ran after the other" (
-  first: Concurrent,
-  second: Concurrent,
-) with scenarios {
-  // `busy` lists the messages with which a command refuses to run beside another on purpose.
-  with_tool(() => check_concurrent(first.arguments, second.arguments, busy: ["it's busy"]))
-}
+const gathering = """
+  kind tile
+    input own
+    area = own + sum(above.area)
+    depth = if at_outlet then 2 else below.depth - 1 / area
+  show area, depth to 2
+  """
 
-// A test like this one suits a command that writes files. It tries a kill, a power loss and a
-// failing disk at each of the command's file operations, and then runs the command again. `reads`
-// are commands that print the state. Without them, it compares the files.
-//
-//   test "whatever fails, the state is the old one or the new one" with scenarios {
-//     with_tool(() => check_all_or_nothing("append in c", reads: ["show c"]))
-//   }
+test "the table has a row for each pipe" with scenarios {
+  with_files(gathering, () => {
+    expect run_command("report rules plan") == CommandResult {
+      stdout: """
+        PIPES
+        pipe  kind  into      area  depth
+        L1    tile  B            1   0.91
+        A     tile  (outlet)    31   2.00
+        L2    tile  B            2   1.41
+        B     tile  A           11   1.91
+        L3    tile  A            4   1.75
 
-// The generated input uses only a few words, so that the same word often appears more than once.
-table Word | text: Str {
-  a        | "a"
-  b        | "b"
-  blank    | ""
-}
-
-// Replace this with a model of your spec: work out the answer in a slow and obvious way, and
-// compare the whole output.
-test "matches a simple model" (words: List<Word>, ends_with_newline: Bool) with scenarios {
-  var input = words.map(word => word.text).join("\n")
-  if ends_with_newline { input += "\n" }
-  expected = input  // Compute this from `words`, as the spec describes.
-  with_tool(() => {
-    expect run_command("", input: input) == CommandResult { stdout: expected }
+        """,
+    }
   })
 }
 
-// Changes one byte of a valid input, or truncates the input there. A loop that stops making
-// progress runs into the limits and fails this test.
-test "damaged input doesn't hang the program" (position: u16, new_byte: u8?) {
-  var input = copy "a\nb\n".bytes  // Use an input that has every part of your format in it.
-  index = Int(position) % input.size
-  if new_byte is some(byte) { input[index] = byte } else { input.truncate(index) }
-  _ = tasks.isolated(
-    limits: tasks.Limits { cpu: :total(1s), memory: 1 << 28 },
-    () => rules.read(input.utf8_lossy()).kinds.size catch _ { 0 },
-  )
+test "a figure that can't be worked out is marked, and its cause is listed" with scenarios {
+  with_files(gathering, "pipe,kind,into,own\nA,tile,,1\nB,tile,A,0\nC,tile,B,0", () => {
+    expect run_command("report rules plan") == CommandResult {
+      exit_code: 1,
+      stdout: """
+        PIPES
+        pipe  kind  into      area  depth
+        A     tile  (outlet)     1   2.00
+        B     tile  A            0      ?
+        C     tile  B            0      ?
+
+        COULDN'T BE WORKED OUT
+        B.depth: it divides by zero
+
+        """,
+    }
+  })
 }
 
-// Write one line for each case. Keep long output in a file:
-// `const expected: [u8] = embed "../test/a.out"`.
-test "the spec's examples, and each exit code" with scenarios {
-  with_tool(() => {
-    expect run_command("in") == CommandResult { stdout: "a\nb\n" }
-    expect run_command("x")
-      == CommandResult { exit_code: 2, stderr: "program: \"x\": no such file or folder\n" }
+test "a circle is shown as a path through the field" with scenarios {
+  circular = """
+    kind tile
+      input own
+      size = own + sum(above.depth)
+      depth = if at_outlet then 2 else below.cover
+      cover = size / 10
+    """
+  with_files(circular, () => {
+    expect run_command("report rules plan") == refused("""
+      the formulas go round in a circle, through L2 -> B -> L2
+        L2.depth  needs B.cover, below it   line 4: depth = if at_outlet then 2 else below.cover
+        B.cover   needs B.size              line 5: cover = size / 10
+        B.size    needs L2.depth, above it  line 3: size = own + sum(above.depth)
+      """)
+  })
+}
+
+test "a circle within one pipe counts, even on the side of an `if` that isn't taken"
+    with scenarios {
+  with_files("kind tile\n  input own\n  x = if yes then 1 else x", () => {
+    expect run_command("report rules plan") == refused("""
+      the formulas go round in a circle, at L1
+        L1.x  needs L1.x  line 3: x = if yes then 1 else x
+      """)
+  })
+}
+
+test "a mistake is reported with its file and line" with scenarios {
+  with_files(gathering, "pipe,kind,into,own\nA,tile,,", () => {
+    expect run_command("report rules plan") == refused("plan:2: A needs a value for own")
+    expect run_command("report plan rules").stderr.starts_with("drains: plan:1: expected `kind`")
+    expect run_command("report rules x") == refused(`"x": no such file or folder`)
+    expect run_command("report rules").exit_code == 2
     expect run_command("--help").stdout.contains("usage")
   })
 }
 
-// To choose another code, print with `io.write_stdout`.
 test "a reader that goes away ends the tool with 141" with scenarios {
-  with_tool(() => {
-    process = start_command("in")
+  with_files(gathering, () => {
+    process = start_command("report rules plan")
     process.close_output()
     expect process.wait_for_exit(1m) == 141
   })

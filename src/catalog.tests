@@ -1,0 +1,23 @@
+fn listed(lines: Str) -> Catalog { read(source.blocks("catalog tile\n{lines}")[0]) }
+
+fn refusal(lines: Str) -> Text {
+  _ = listed(lines) catch mistake { return "{mistake.line}: {mistake.message}" }
+  "accepted"
+}
+
+test "the smallest size is picked from rows in any order" {
+  tile = listed("  size label  lap\n   200 \"8 in\" -1\n  1000 \"40 in\" yes\n   150 \"6 in\" .5")
+  expect tile.smallest([true, true, true]) == number.whole(150)
+  expect tile.smallest([true, true, false]) == number.whole(200)
+  expect tile.smallest([false, false, false]) is none
+  expect tile.row_of_size(number.whole(200)) is some(row) and row.cells[2].written() == "-1"
+}
+
+test "mistakes" {
+  expect refusal("  size") == "1: tile needs a line of column names, and then its sizes"
+  expect refusal("  size size\n  1 1") == "2: there are two columns called size"
+  expect refusal("  size bore\n  1") == "3: expected a value for bore, but the line ends"
+  expect refusal("  size\n  1 2") == "3: expected the end of the line, but found `2`"
+  expect refusal("  size\n  \"big\"") == "3: the first column is the size, so it's a number"
+  expect refusal("  size\n  100\n  100.0") == "4: the size 100 is listed twice"
+}

@@ -1,6 +1,7 @@
 // Works out one formula at one pipe. Attributes are only looked up here, and never computed.
+import ./catalog { Catalog, Row }
 import ./field { Cell, Field }
-import ./formula { Builtin, Expr, Fact, Gathering, Link, Operator, Place, Reference }
+import ./formula { Builtin, CatalogColumn, Expr, Fact, Gathering, Link, Operator, Place, Reference }
 import ./number { Number }
 import ./value { Value }
 
@@ -14,7 +15,8 @@ pub data Scope {
   field: read Field,
   outcomes: [Outcome?],
   pipe: Size,
-  branch: Size? = none,  // what `above` stands for
+  branch: Size? = none,         // what `above` stands for
+  candidate: read Row? = none,  // the row that a lookup is trying
 }
 
 pub fn Scope.outcome(self, expr: Expr) -> Outcome {
@@ -42,6 +44,10 @@ pub fn Scope.value(self, expr: Expr) -> Value fails Fault {
       if extra is some(more) { terms.push(@value(more)) }
       gather(gathering, terms)
     }
+    :lookup(name, condition) => :number(@lookup(@catalog(name), condition))
+    :candidate(column) =>
+      (@candidate else panic("the parser only allows this in a lookup")).cells[column.position]
+    :listed(column, size) => @listed(column, @number(size))
   } catch number.Undefined(undefined) {
     fail Fault.problem(undefined.message)
   }
@@ -50,6 +56,7 @@ pub fn Scope.value(self, expr: Expr) -> Value fails Fault {
 pub fn Scope.number(self, expr: Expr) -> Number { as_number(@value(expr)) }
 pub fn Scope.truth(self, expr: Expr) -> Bool { as_truth(@value(expr)) }
 pub fn Scope.branches(self) -> [Size] { @field.plan.tree.above[@pipe] }
+pub fn Scope.catalog(self, name: Str) -> read Catalog { @field.rules.library.catalog(name) }
 
 fn Scope.pipe_at(self, place: Place) -> Size {
   match place {
@@ -79,6 +86,17 @@ fn Scope.fact(self, pipe: Size, fact: Fact) -> Value {
     :branches => :number(number.whole(@field.plan.tree.above[pipe].size))
     :at_outlet => :truth(pipe == @field.plan.tree.outlet)
   }
+}
+
+fn Scope.lookup(self, listing: Catalog, condition: Expr) -> Number {
+  qualifies = listing.rows.map(row => Scope { ..self, candidate: row }.truth(condition))
+  listing.smallest(qualifies) else fail Fault.problem("no size of {listing.name} qualifies")
+}
+
+fn Scope.listed(self, column: CatalogColumn, size: Number) -> Value {
+  row = @catalog(column.catalog).row_of_size(size)
+    else fail Fault.problem("{column.catalog} doesn't list the size {size.trimmed()}")
+  row.cells[column.position]
 }
 
 // `and` and `or` stop as soon as their answer is settled, so the left side can guard the right.

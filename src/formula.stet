@@ -27,6 +27,11 @@ pub type Expr =
   | choice(condition: Expr, chosen: Expr, otherwise: Expr)
   | builtin(Builtin, List<Expr>)
   | gather(Gathering, term: Expr, extra: Expr?)
+  | lookup(catalog: Text, condition: Expr)  // smallest tile where …
+  | candidate(CatalogColumn)                // tile.bore, of the row that a lookup is trying
+  | listed(CatalogColumn, size: Expr)       // tile[size].bore
+
+pub data CatalogColumn { catalog: Text, name: Text, position: Size }
 
 pub data Link { operator: Operator, operand: Expr }
 
@@ -89,6 +94,9 @@ pub fn Expr.written_with(self, substitute: fn(Expr) -> Text?) -> Text {
       rest = if extra is some(more) { ", {more.written_with(substitute)}" } else { "" }
       "{gathering.name}({term.written_with(substitute)}{rest})"
     }
+    :lookup(catalog, condition) => "smallest {catalog} where {condition.written_with(substitute)}"
+    :candidate(column) => "{column.catalog}.{column.name}"
+    :listed(column, size) => "{column.catalog}[{size.written_with(substitute)}].{column.name}"
   }
 }
 

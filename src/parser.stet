@@ -1,14 +1,15 @@
 // Reads one formula, by recursive descent.
 import ./formula {
-  Binding, Builtin, Expr, Fact, Formula, Gathering, Link, Operator, Place, Reference,
+  Binding, Builtin, CatalogColumn, Expr, Fact, Formula, Gathering, Link, Operator, Place, Reference,
 }
+import ./library { Library }
 import ./mistake { Mistake }
 import ./number
 import ./source { Statement }
 import ./value { Value }
 
 const keywords: List<Text> = [
-  "if", "then", "else", "and", "or", "not", "yes", "no", "above", "below",
+  "if", "then", "else", "and", "or", "not", "yes", "no", "above", "below", "smallest", "where",
 ]
 
 pub fn is_reserved(name: Str) -> Bool { keywords.has(name) or Fact.from_name(name) is not none }
@@ -16,12 +17,18 @@ pub fn is_reserved(name: Str) -> Bool { keywords.has(name) or Fact.from_name(nam
 // Where the parser stands with respect to a gathering, such as `sum(…)`.
 type Gathered = outside | term_lacks_branch | term_has_branch
 
-type Parser { input: Statement, reads: List<Reference> = [], gathered: Gathered = :outside }
+type Parser {
+  input: Statement,
+  library: read Library,
+  reads: List<Reference> = [],
+  gathered: Gathered = :outside,
+  searched: Text? = none,  // the catalog, while reading a lookup's condition
+}
 
 // Reads the rest of a statement as a formula.
-pub fn parse(take input: Statement) -> Formula {
+pub fn parse(take input: Statement, library: Library) -> Formula {
   line = input.first_line()
-  var parser = Parser { input }
+  var parser = Parser { input, library }
   expr = parser.expression() catch TooDeep {} {
     fail Mistake { line, message: "this formula is nested too deeply" }
   }
@@ -71,6 +78,7 @@ fn Parser.primary(edit self) -> Expr {
   if @input.eat("yes") { return :literal(:truth(true), "yes") }
   if @input.eat("no") { return :literal(:truth(false), "no") }
   if @input.eat("if") { return @choice() }
+  if @input.eat("smallest") { return @lookup() }
   if @input.eat("below") { return @neighbor(:below) }
   if @input.eat("above") { return @neighbor(:above) }
   if @input.eat("(") {
@@ -81,6 +89,7 @@ fn Parser.primary(edit self) -> Expr {
 
   if keywords.any(keyword => @input.sees(keyword)) { fail @input.expected("a value") }
   name = @input.need_word("a value")
+  if @library.catalogs.has(name) { return @catalog_entry(name) }
   if @input.eat("(") { @call(name) } else { @reference(:here, name) }
 }
 
@@ -163,4 +172,37 @@ fn Parser.gather(edit self, gathering: Gathering) -> Expr {
 
   @input.need(")")
   :gather(gathering, term, extra)
+}
+
+fn Parser.lookup(edit self) -> Expr {
+  if @searched is not none {
+    fail @input.mistake("this lookup is inside another, so give it a name of its own")
+  }
+
+  name = @input.need_word("a catalog's name")
+  if not @library.catalogs.has(name) { fail @input.mistake("there's no catalog called {name}") }
+  @input.need("where")
+  @searched = name
+  condition = @expression()
+  @searched = none
+  :lookup(name, condition)
+}
+
+fn Parser.catalog_entry(edit self, catalog: Str) -> Expr {
+  if @input.eat("[") {
+    size = @expression()
+    @input.need("]")
+    return :listed(@column(catalog), size)
+  }
+
+  if @searched is some(name) and name == catalog { return :candidate(@column(catalog)) }
+  fail @input.mistake("outside of `smallest {catalog}`, say which size, as in {catalog}[size]")
+}
+
+fn Parser.column(edit self, catalog: Str) -> CatalogColumn {
+  @input.need(".")
+  name = @input.need_word("a column's name")
+  position = @library.catalog(catalog).columns.find(name)
+    else fail @input.mistake("{catalog} has no column called {name}")
+  CatalogColumn { catalog, name, position }
 }

@@ -1,4 +1,9 @@
-fn parsed(text: Str) -> Formula { parse(source.blocks(text)[0].joined()) }
+import ./rules
+
+fn parsed(text: Str) -> Formula {
+  known = rules.read("kind a\ncatalog tile\n  size bore\n  100 98").library
+  parse(source.blocks(text)[0].joined(), known)
+}
 
 fn refusal(text: Str) -> Text {
   _ = parsed(text) catch mistake { return mistake.message }
@@ -22,6 +27,7 @@ test "a formula is written out as it was read" {
   text = each(
     `if at_outlet or below.kind == "6"" main" then -(1.50 + a) ^ 2 else min(a, b, 3)`,
     "not any(above.wet) and highest(above.size * 2, lowest(above.size)) != sqrt(.5)",
+    "tile[smallest tile where tile.bore >= 2].size",
   )
   expect parsed(text).expr.written() == text
 }
@@ -42,6 +48,14 @@ test "a branch can only be read by a gathering" {
   expect refusal("highest(above.a, above.b)").ends_with("as in sum(above.b)")
   expect refusal("sum(a)") == "sum(…) gathers from the branches, so it needs an above.NAME"
   expect refusal("sum(above.a / sum(above.a))").contains("inside another gathering")
+}
+
+test "a catalog is read by size, or by a lookup" {
+  expect refusal("tile.bore") == "outside of `smallest tile`, say which size, as in tile[size]"
+  expect refusal("(smallest tile where yes) + tile.bore") == refusal("tile.bore")
+  expect refusal("tile[100].price") == "tile has no column called price"
+  expect refusal("smallest clay where yes") == "there's no catalog called clay"
+  expect refusal("smallest tile where 1 < smallest tile where yes").contains("inside another")
 }
 
 test "other mistakes" {

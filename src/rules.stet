@@ -1,11 +1,13 @@
 // The contractor's rules file: the kinds of pipe, and the formulas for each.
+import ./catalog
 import ./formula { Formula }
+import ./library { Library }
 import ./mistake { Mistake }
 import ./number { Places }
 import ./parser
 import ./source { Block, Statement }
 
-pub data Rules { kinds: List<Kind> = [], columns: List<Column> = [] }
+pub data Rules { library: Library, kinds: List<Kind> = [], columns: List<Column> = [] }
 
 pub data Kind {
   name: Text,
@@ -24,13 +26,9 @@ pub data Column { name: Text, places: Places? = none }
 
 pub fn read(text: Str) -> Rules {
   blocks = source.blocks(text)
-  var rules = Rules {}, parents = Set<Text>()
+  var rules = Rules { library: read_library(blocks) }, parents = Set<Text>()
   for block in blocks {
-    match block.keyword() {
-      "kind" => rules.add_kind(block, edit parents)
-      "show" => {}
-      else => fail block.heading().expected("`kind` or `show`")
-    }
+    if block.keyword() == "kind" { rules.add_kind(block, edit parents) }
   }
 
   if rules.kinds.is_empty() {
@@ -48,6 +46,21 @@ pub fn read(text: Str) -> Rules {
   }
 
   rules
+}
+
+fn read_library(blocks: [Block]) -> Library {
+  var known = Library {}
+  for block in blocks {
+    var statement = block.joined()
+    if statement.eat("catalog") {
+      name = read_new_name(edit statement, known)
+      known.catalogs[name] = catalog.read(block)
+    } else if block.keyword() is not "kind" | "show" {
+      fail statement.expected("`kind`, `catalog` or `show`")
+    }
+  }
+
+  known
 }
 
 pub fn Rules.find_kind(self, name: Str) -> Size? { @kinds.find_where(kind => kind.name == name) }
@@ -100,7 +113,7 @@ fn Rules.add_kind(edit self, block: Block, edit parents: Set<Text>) {
 
   var defined = Set<Text>()
   for member in block.members() {
-    name = kind.add_member(member)
+    name = kind.add_member(member, @library)
     if defined.has(name) {
       fail Mistake { line: member.first_line(), message: "{name} is defined twice in {kind.name}" }
     }
@@ -112,8 +125,8 @@ fn Rules.add_kind(edit self, block: Block, edit parents: Set<Text>) {
 }
 
 // Returns what the statement defines, which replaces anything of that name from the kind's parent.
-fn Kind.add_member(edit self, statement: Statement) -> Text {
-  attribute = read_attribute(statement)
+fn Kind.add_member(edit self, statement: Statement, known: Library) -> Text {
+  attribute = read_attribute(statement, known)
   name = attribute.name
   if @slots.get(name) is some(slot) {
     @attributes[slot] = attribute
@@ -126,9 +139,9 @@ fn Kind.add_member(edit self, statement: Statement) -> Text {
 }
 
 // NAME = FORMULA, or input NAME [as text] [= FORMULA]
-fn read_attribute(take statement: Statement) -> Attribute {
+fn read_attribute(take statement: Statement, known: Library) -> Attribute {
   is_input = statement.eat("input")
-  name = read_new_name(edit statement)
+  name = read_new_name(edit statement, known)
   var input: InputType? = if is_input { :number } else { none }
   if is_input and statement.eat("as") {
     statement.need("text")
@@ -137,12 +150,12 @@ fn read_attribute(take statement: Statement) -> Attribute {
 
   if is_input and statement.is_at_end() { return Attribute { name, input, formula: none } }
   statement.need("=")
-  Attribute { name, input, formula: parser.parse(statement) }
+  Attribute { name, input, formula: parser.parse(statement, known) }
 }
 
-fn read_new_name(edit statement: Statement) -> Text {
+fn read_new_name(edit statement: Statement, known: Library) -> Text {
   name = statement.need_word("a name")
-  if parser.is_reserved(name) or name is "input" | "into" {
+  if parser.is_reserved(name) or known.has(name) or name is "input" | "into" {
     fail statement.mistake("`{name}` already has a meaning, so choose another name")
   }
 

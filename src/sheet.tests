@@ -104,3 +104,36 @@ test "a total has each pipe upstream once" (joins: List<(u8, i16)>, is_reversed:
     "pipe,kind,into,own\n{rows.join("\n")}",
   ) == totals.map(total => "{total}").join(" ")
 }
+
+fn with_tile(formula: Str) -> Text {
+  column(
+    "kind tile\n  input own\n  x = {formula}\ncatalog pe\n  size flow\n  200 9\n  100 2\n  150 4"
+  )
+}
+
+test "a lookup picks the smallest size that qualifies, or says that none does" {
+  expect with_tile("smallest pe where pe.flow >= own")
+    == "100 (no size of pe qualifies) 100 200 150"
+  expect with_tile("smallest pe where pe.size > highest(above.x, 0)") == "100 200 100 150 100"
+}
+
+test "a row that can't be judged isn't passed over" {
+  expect with_tile("smallest pe where 1 / (pe.flow - own) > 0")
+    == "100 (no size of pe qualifies) (it divides by zero) 200 (it divides by zero)"
+}
+
+test "a catalog's other columns are read by size" {
+  expect with_tile("pe[if at_outlet then 125 else min(own, 2) * 100].flow")
+    == "2 (pe doesn't list the size 125) 9 9 9"
+}
+
+test "a lookup agrees with trying the sizes in turn" (flows: Map<u8, u8>, needed: u8) {
+  if flows.is_empty() { return }
+  rows = flows.map((size, flow) => "  {size} {flow}").join("\n")
+  var expected = "(no size of pe qualifies)"
+  for size in reverse 0..256 {
+    if flows.get(u8(size)) is some(flow) and flow >= needed { expected = "{size}" }
+  }
+
+  expect alone("smallest pe where pe.flow >= {needed}\ncatalog pe\n  size flow\n{rows}") == expected
+}

@@ -17,6 +17,7 @@ pub data Scope {
   pipe: Size,
   branch: Size? = none,         // what `above` stands for
   candidate: read Row? = none,  // the row that a lookup is trying
+  arguments: [Value] = [],      // those of the `let` that is being worked out
 }
 
 pub fn Scope.outcome(self, expr: Expr) -> Outcome {
@@ -39,6 +40,11 @@ pub fn Scope.value(self, expr: Expr) -> Value fails Fault {
     }
     :builtin(builtin, arguments) =>
       :number(apply_builtin(builtin, arguments.map(it => @number(it))))
+    :defined(name, arguments) => {
+      values = arguments.map(it => @value(it))
+      Scope { ..self, arguments: values }.value(@field.rules.library.definition(name).body)
+    }
+    :parameter(_, position) => @arguments[position]
     :gather(gathering, term, extra) => {
       var terms = @branches().map(branch => Scope { ..self, branch }.value(term))
       if extra is some(more) { terms.push(@value(more)) }

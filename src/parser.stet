@@ -2,7 +2,7 @@
 import ./formula {
   Binding, Builtin, CatalogColumn, Expr, Fact, Formula, Gathering, Link, Operator, Place, Reference,
 }
-import ./library { Library }
+import ./library { Definition, Library }
 import ./mistake { Mistake }
 import ./number
 import ./source { Statement }
@@ -14,21 +14,26 @@ const keywords: List<Text> = [
 
 pub fn is_reserved(name: Str) -> Bool { keywords.has(name) or Fact.from_name(name) is not none }
 
+pub fn is_function(name: Str) -> Bool {
+  Builtin.from_name(name) is not none or Gathering.from_name(name) is not none
+}
+
 // Where the parser stands with respect to a gathering, such as `sum(…)`.
 type Gathered = outside | term_lacks_branch | term_has_branch
 
 type Parser {
   input: Statement,
   library: read Library,
+  parameters: [Text]?,  // none unless this is a `let`
   reads: List<Reference> = [],
   gathered: Gathered = :outside,
   searched: Text? = none,  // the catalog, while reading a lookup's condition
 }
 
-// Reads the rest of a statement as a formula.
-pub fn parse(take input: Statement, library: Library) -> Formula {
+// Reads the rest of a statement as a formula. Pass `parameters` if it's for a `let`.
+pub fn parse(take input: Statement, library: Library, parameters: [Text]? = none) -> Formula {
   line = input.first_line()
-  var parser = Parser { input, library }
+  var parser = Parser { input, library, parameters }
   expr = parser.expression() catch TooDeep {} {
     fail Mistake { line, message: "this formula is nested too deeply" }
   }
@@ -89,6 +94,11 @@ fn Parser.primary(edit self) -> Expr {
 
   if keywords.any(keyword => @input.sees(keyword)) { fail @input.expected("a value") }
   name = @input.need_word("a value")
+  if @parameters is some(names) and names.find(name) is some(position) {
+    return :parameter(name, position)
+  }
+
+  if @library.definitions.get(name) is some(definition) { return @use_definition(name, definition) }
   if @library.catalogs.has(name) { return @catalog_entry(name) }
   if @input.eat("(") { @call(name) } else { @reference(:here, name) }
 }
@@ -123,6 +133,12 @@ fn Parser.neighbor(edit self, place: Place) -> Expr {
 }
 
 fn Parser.reference(edit self, place: Place, name: Str) -> Expr {
+  if @parameters is not none {
+    fail @input.mistake(
+      "a `let` only knows its parameters and the `let`s above it, and not {place.prefix}{name}"
+    )
+  }
+
   if Fact.from_name(name) is some(fact) { return :fact(place, fact) }
   reference = Reference { place, name }
   @reads.push_unique(reference)
@@ -140,6 +156,15 @@ fn Parser.call(edit self, name: Str) -> Expr {
   }
 
   :builtin(builtin, arguments)
+}
+
+fn Parser.use_definition(edit self, name: Str, definition: Definition) -> Expr {
+  arguments: List<Expr> = if @input.eat("(") { @arguments() } else { [] }
+  if arguments.size != definition.parameter_count {
+    fail @input.mistake("{name} takes {definition.parameter_count.with_noun("value", "values")}")
+  }
+
+  :defined(name, arguments)
 }
 
 fn Parser.arguments(edit self) -> List<Expr> {

@@ -1,7 +1,7 @@
 // The contractor's rules file: the kinds of pipe, and the formulas for each.
 import ./catalog
 import ./formula { Formula }
-import ./library { Library }
+import ./library { Definition, Library }
 import ./mistake { Mistake }
 import ./number { Places }
 import ./parser
@@ -51,16 +51,46 @@ pub fn read(text: Str) -> Rules {
 fn read_library(blocks: [Block]) -> Library {
   var known = Library {}
   for block in blocks {
-    var statement = block.joined()
-    if statement.eat("catalog") {
-      name = read_new_name(edit statement, known)
+    var heading = block.heading()
+    if heading.eat("catalog") {
+      name = read_library_name(edit heading, known)
       known.catalogs[name] = catalog.read(block)
-    } else if block.keyword() is not "kind" | "show" {
-      fail statement.expected("`kind`, `catalog` or `show`")
+    } else if block.keyword() is not "kind" | "let" | "show" {
+      fail heading.expected("`kind`, `catalog`, `let` or `show`")
     }
   }
 
+  for block in blocks {
+    if block.keyword() == "let" { add_definition(edit known, block.joined()) }
+  }
+
   known
+}
+
+// let NAME [(PARAMETER, …)] = FORMULA
+fn add_definition(edit known: Library, take statement: Statement) {
+  statement.need("let")
+  name = read_library_name(edit statement, known)
+  var parameters = List<Text>()
+  if statement.eat("(") {
+    while parameters.is_empty() or statement.eat(",") {
+      parameter = read_new_name(edit statement, known)
+      if parameters.has(parameter) { fail statement.mistake("{parameter} is named twice") }
+      parameters.push(parameter)
+    }
+
+    statement.need(")")
+  }
+
+  statement.need("=")
+  body = parser.parse(statement, known, parameters).expr
+  known.definitions[name] = Definition { parameter_count: parameters.size, body }
+}
+
+fn read_library_name(edit statement: Statement, known: Library) -> Text {
+  name = read_new_name(edit statement, known)
+  if parser.is_function(name) { fail statement.mistake("{name} is a built-in function") }
+  name
 }
 
 pub fn Rules.find_kind(self, name: Str) -> Size? { @kinds.find_where(kind => kind.name == name) }

@@ -39,6 +39,18 @@ test "a misspelled name is refused" {
   expect refusal("kind a like b") == "1: no kind called b is defined above"
 }
 
+test "a `let` can't read a pipe, use itself or share a name" {
+  expect refusal("let a = length")
+    == "1: a `let` only knows its parameters and the `let`s above it, and not length"
+  expect refusal("let a = b\nlet b = a").ends_with("and not b")
+  expect refusal("let a = sum(above.pipe)").ends_with("and not above.pipe")
+  expect refusal("let f(x) = f(x)") == "1: there's no function called f"
+  expect refusal("let f(x, x) = 1") == "1: x is named twice"
+  expect refusal("let f(x, y) = 1\nlet a = f(1)") == "2: f takes 2 values"
+  expect refusal("let sum = 1") == "1: sum is a built-in function"
+  expect refusal("kind a\n  x = 1\nlet x = 2").starts_with("2: `x` already has a meaning")
+}
+
 test "other mistakes" {
   expect refusal("") == "1: no kind of pipe is defined"
   expect refusal("x = 1").ends_with("but found `x`")

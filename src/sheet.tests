@@ -137,3 +137,16 @@ test "a lookup agrees with trying the sizes in turn" (flows: Map<u8, u8>, needed
 
   expect alone("smallest pe where pe.flow >= {needed}\ncatalog pe\n  size flow\n{rows}") == expected
 }
+
+test "formulas share settings and functions" {
+  expect column("""
+    kind tile
+      input own
+      x = mix(own, sum(above.own))
+    let rate = 10
+    let scaled(a) = a * rate
+    let mix(a, b) = scaled(b)
+      + a
+    """)
+    == "1 136 2 38 4"
+}

@@ -49,6 +49,10 @@ test "a figure that can't be worked out is marked, and its cause is listed" with
 
         COULDN'T BE WORKED OUT
         B.depth: it divides by zero
+          depth = if at_outlet then 2 else below.depth - 1 / area = if no then ... else 2 - 1 / 0 = ?
+          area = own + sum(above.area) = 0 + sum(C: 0) = 0
+          from the plan: own = 0
+          from other pipes: A.depth = 2, C.area = 0
 
         """,
     }

@@ -4,6 +4,7 @@ import ./evaluate { Outcome }
 import ./number { Places }
 import ./rules { Column }
 import ./sheet { Sheet }
+import ./workings
 
 pub data Report { text: Text, is_sound: Bool }
 
@@ -53,7 +54,8 @@ fn list_problems(sheet: Sheet) -> List<Text> {
   var problems = List<Text>()
   for cell in 0..sheet.field.cell_count() {
     if sheet.outcome(cell) is :unknown(:problem(reason)) {
-      problems.push("{sheet.field.cell_name(cell)}: {reason}\n")
+      shown = workings.of_cell(sheet, cell, :this_pipe)
+      problems.push("{sheet.field.cell_name(cell)}: {reason}\n{shown}")
     }
   }
 

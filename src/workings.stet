@@ -1,0 +1,143 @@
+// Shows how a figure came about, as it would be set out by hand.
+//
+// Attributes are read from the sheet. Only the arithmetic inside the formulas that are shown is
+// done again, to show its parts.
+import ./evaluate { Outcome, Scope }
+import ./field { Cell }
+import ./formula { Expr, Formula }
+import ./sheet { Sheet }
+
+// How far to follow what a formula reads.
+pub type Reach = this_pipe | whole_field
+
+const line_width = 100
+
+pub fn of_cell(sheet: Sheet, cell: Cell, reach: Reach) -> Text {
+  trace_back(sheet, sheet.field.owner(cell), [cell], reach)
+}
+
+// Sets out these cells, and then those that they read, nearest first and each once.
+fn trace_back(sheet: Sheet, pipe: Size, starts: [Cell], reach: Reach) -> Text {
+  field = sheet.field
+  var text = "", from_plan = List<Text>(), from_others = List<Text>()
+  var seen = Set.of(starts), waiting = Deque<Cell>()
+  for cell in seen { waiting.push_back(cell) }
+  while waiting.pop_front() is some(cell) {
+    owner = field.owner(cell)
+    name: Text = if owner == pipe { field.attribute(cell).name } else { field.cell_name(cell) }
+    outcome = sheet.outcome(cell)
+    if owner != pipe and reach == :this_pipe {
+      from_others.push("{name} = {figure(outcome)}")
+    } else if field.formula(cell) is some(formula) {
+      text.add(set_out(sheet.scope(owner), name, formula, outcome))
+      for needed in field.cells_read(owner, formula) {
+        if not seen.has(needed) { waiting.push_back(needed) }
+        seen.add(needed)
+      }
+    } else {
+      from_plan.push("{name} = {figure(outcome)}")
+    }
+  }
+
+  text + listing("from the plan", from_plan) + listing("from other pipes", from_others)
+}
+
+fn listing(title: Str, items: [Text]) -> Text {
+  if items.is_empty() { "" } else { "  {title}: {items.join(", ")}\n" }
+}
+
+// name = the formula = the same with figures = the result
+fn set_out(scope: Scope, name: Str, formula: Formula, outcome: Outcome) -> Text {
+  var trials = ""
+  var steps = [formula.expr.written()] + steps_of(scope, formula.expr, edit trials)
+  steps.push(figure(outcome))
+  steps.dedup()
+  one_line = "  {name} = {steps.join(" = ")}"
+  indent = " ".repeat(name.char_count())
+  text = if one_line.char_count() <= line_width {
+    one_line
+  } else {
+    "  {name} = {steps.join("\n  {indent} = ")}"
+  }
+
+  "{text}\n{trials}"
+}
+
+// Returns the formula with its figures put in, and then with each side of a comparison worked out.
+// The sizes that any lookups tried are added to `trials`.
+fn steps_of(scope: Scope, expr: Expr, edit trials: Text) -> List<Text> {
+  var steps: List<Text> = [with_figures(scope, expr, edit trials)]
+  if is_comparison(expr) {
+    steps.push(expr.written_with(part => if is_comparison(part) {
+      none
+    } else {
+      figure(scope.outcome(part))
+    }))
+  }
+
+  steps
+}
+
+fn is_comparison(expr: Expr) -> Bool {
+  match expr {
+    :chain(_, links) => links[0].operator.binding is :either | :both | :comparing
+    :group(inner) | :opposite(inner) => is_comparison(inner)
+    else => false
+  }
+}
+
+fn with_figures(scope: Scope, expr: Expr, edit trials: Text) -> Text {
+  expr.written_with(part => match part {
+    :attribute(_) | :fact(_, _) | :candidate(_) | :defined(_, []) => operand(scope.outcome(part))
+    :listed(_, size) => {
+      _ = with_figures(scope, size, edit trials)
+      operand(scope.outcome(part))
+    }
+    :lookup(catalog, condition) => {
+      trials.add(sizes_tried(scope, catalog, condition))
+      operand(scope.outcome(part))
+    }
+    :gather(gathering, term, extra) => {
+      var terms = scope.branches().map(branch => {
+        "{scope.field.pipe_name(branch)}: {figure(Scope { ..scope, branch }.outcome(term))}"
+      })
+
+      if terms.is_empty() { terms.push("no branches") }
+      if extra is some(more) { terms.push(with_figures(scope, more, edit trials)) }
+      "{gathering.name}({terms.join(", ")})"
+    }
+    :choice(condition, chosen, otherwise) => {
+      :known(:truth(is_chosen)) = scope.outcome(condition) else return none
+      start = "if {with_figures(scope, condition, edit trials)} then"
+      taken = with_figures(scope, if is_chosen { chosen } else { otherwise }, edit trials)
+      if is_chosen { "{start} {taken} else ..." } else { "{start} ... else {taken}" }
+    }
+    else => none
+  })
+}
+
+// Shows the sizes from the smallest up, as far as the one that's picked.
+fn sizes_tried(scope: Scope, catalog: Str, condition: Expr) -> Text {
+  picked = scope.outcome(:lookup(catalog, condition))
+  var text = ""
+  for row in scope.catalog(catalog).rows.sorted_by(it => it.size.units) {
+    trial = Scope { ..scope, candidate: row }
+    var steps = steps_of(trial, condition, edit text)
+    steps.push(figure(trial.outcome(condition)))
+    steps.dedup()
+    text.add("    {catalog} {row.size.trimmed()}: {steps.join(" -> ")}\n")
+    if picked == :known(:number(row.size)) { break }
+  }
+
+  text
+}
+
+fn figure(outcome: Outcome) -> Text {
+  if outcome is :known(known) { known.written() } else { "?" }
+}
+
+// A negative figure gets brackets, or a square of it would read as -2 ^ 2.
+fn operand(outcome: Outcome) -> Text {
+  text = figure(outcome)
+  if text.starts_with("-") { "({text})" } else { text }
+}

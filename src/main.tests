@@ -31,6 +31,8 @@ test "the table has a row for each pipe" with scenarios {
         B     tile  A           11   1.91
         L3    tile  A            4   1.75
 
+        5 pipes. Checks: 0 passed, 0 failed.
+
         """,
     }
   })
@@ -53,6 +55,8 @@ test "a figure that can't be worked out is marked, and its cause is listed" with
           area = own + sum(above.area) = 0 + sum(C: 0) = 0
           from the plan: own = 0
           from other pipes: A.depth = 2, C.area = 0
+
+        3 pipes. Checks: 0 passed, 0 failed. 1 figure couldn't be worked out.
 
         """,
     }

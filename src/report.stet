@@ -1,6 +1,8 @@
 // The report on a whole field.
 import unicode
-import ./evaluate { Outcome }
+import ./checks { Check }
+import ./evaluate { Fault }
+import ./formula { Formula }
 import ./number { Places }
 import ./rules { Column }
 import ./sheet { Sheet }
@@ -10,14 +12,78 @@ pub data Report { text: Text, is_sound: Bool }
 
 const usual_places: Places = 3
 
+// What needs the reader's attention. Each entry is one or more whole lines.
+type Findings {
+  passed_count: Int = 0,
+  undecided_count: Int = 0,
+  failed: List<Text> = [],
+  problems: List<Text> = [],  // where trouble starts
+  held_up: List<Text> = [],   // what is left open by those problems
+}
+
 pub fn write(sheet: Sheet) -> Report {
-  var sections: List<Text> = [pipe_table(sheet)]
-  problems = list_problems(sheet)
-  if not problems.is_empty() {
-    sections.push("COULDN'T BE WORKED OUT\n{problems.join("\n")}")
+  var findings = Findings { problems: list_problems(sheet) }
+  for pipe in 0..sheet.field.pipe_count() {
+    for made in checks.at_pipe(sheet, pipe) { findings.add_check(sheet, made) }
   }
 
-  Report { text: sections.join("\n"), is_sound: problems.is_empty() }
+  sections: List<Text> = [
+    pipe_table(sheet),
+    section("FAILED CHECKS", findings.failed.join("\n")),
+    section("COULDN'T BE WORKED OUT", findings.problems.join("\n")),
+    section("LEFT OPEN", findings.held_up.join("")),
+    findings.summary(sheet.field.pipe_count()),
+  ]
+  Report {
+    text: sections.filter(text => not text.is_empty()).join("\n"),
+    is_sound: findings.failed.is_empty() and findings.problems.is_empty(),
+  }
+}
+
+fn section(title: Str, body: Str) -> Text {
+  if body.is_empty() { "" } else { "{title}\n{body}" }
+}
+
+fn Findings.add_check(edit self, sheet: Sheet, made: Check) {
+  match made.verdict {
+    :passed => @passed_count += 1
+    :failed => {
+      shown = workings.of_formula(sheet, made.pipe, made.formula)
+      @failed.push("{sheet.field.pipe_name(made.pipe)}: {made.title}\n{shown}")
+    }
+    :undecided(fault) => {
+      @undecided_count += 1
+      @add_fault(sheet, made.pipe, "check \"{made.title}\"", made.formula, fault)
+    }
+  }
+}
+
+fn Findings.add_fault(
+  edit self,
+  sheet: Sheet,
+  pipe: Size,
+  what: Str,
+  formula: Formula,
+  fault: Fault,
+) {
+  subject = "{sheet.field.pipe_name(pipe)}, {what}"
+  match fault {
+    :problem(reason) =>
+      @problems.push("{subject}: {reason}\n{workings.of_formula(sheet, pipe, formula)}")
+    :blocked(cause) => @held_up.push("{subject}: depends on {sheet.field.cell_name(cause)}\n")
+  }
+}
+
+fn Findings.summary(self, pipe_count: Size) -> Text {
+  var text =
+    "{pipe_count.with_noun("pipe", "pipes")}. Checks: {@passed_count.with_commas()} passed, "
+  text.add("{@failed.size.with_commas()} failed")
+  if @undecided_count > 0 { text.add(", {@undecided_count.with_commas()} undecided") }
+  if not @problems.is_empty() {
+    text.add(". {@problems.size.with_noun("figure", "figures")} couldn't be worked out")
+  }
+
+  "{text}.\n"
 }
 
 fn pipe_table(sheet: Sheet) -> Text {

@@ -12,7 +12,8 @@ pub data Rules { library: Library, kinds: List<Kind> = [], columns: List<Column>
 pub data Kind {
   name: Text,
   attributes: List<Attribute> = [],
-  slots: Map<Text, Size> = Map(),  // where each name is in `attributes`
+  slots: Map<Text, Size> = Map(),      // where each name is in `attributes`
+  checks: Map<Text, Formula> = Map(),  // by title
 }
 
 // An attribute comes from the plan, from a formula, or from a formula if the plan leaves it blank.
@@ -97,7 +98,9 @@ pub fn Rules.find_kind(self, name: Str) -> Size? { @kinds.find_where(kind => kin
 
 pub fn Kind.attribute(self, name: Str) -> read Attribute? { @attributes[try @slots.get(name)] }
 
-fn Kind.formulas(self) -> List<Formula> { @attributes.filter_map(attribute => attribute.formula) }
+fn Kind.formulas(self) -> List<Formula> {
+  @attributes.filter_map(attribute => attribute.formula) + @checks.values()
+}
 
 // Finds a name that the kind's formulas read from their own pipe, but that it doesn't define.
 pub fn Kind.gap(self) -> Mistake? {
@@ -155,8 +158,20 @@ fn Rules.add_kind(edit self, block: Block, edit parents: Set<Text>) {
 }
 
 // Returns what the statement defines, which replaces anything of that name from the kind's parent.
-fn Kind.add_member(edit self, statement: Statement, known: Library) -> Text {
-  attribute = read_attribute(statement, known)
+fn Kind.add_member(edit self, take statement: Statement, known: Library) -> Text {
+  if statement.eat("check") { return @add_check(statement, known) }
+  @add_attribute(read_attribute(statement, known))
+}
+
+// check "TITLE": FORMULA
+fn Kind.add_check(edit self, take statement: Statement, known: Library) -> Text {
+  title = statement.eat_kind(:quoted) else fail statement.expected("the check's title, in quotes")
+  statement.need(":")
+  @checks[title] = parser.parse(statement, known)
+  "the check \"{title}\""
+}
+
+fn Kind.add_attribute(edit self, take attribute: Attribute) -> Text {
   name = attribute.name
   if @slots.get(name) is some(slot) {
     @attributes[slot] = attribute
@@ -185,7 +200,7 @@ fn read_attribute(take statement: Statement, known: Library) -> Attribute {
 
 fn read_new_name(edit statement: Statement, known: Library) -> Text {
   name = statement.need_word("a name")
-  if parser.is_reserved(name) or known.has(name) or name is "input" | "into" {
+  if parser.is_reserved(name) or known.has(name) or name is "input" | "check" | "into" {
     fail statement.mistake("`{name}` already has a meaning, so choose another name")
   }
 

@@ -57,6 +57,9 @@ test "other mistakes" {
   expect refusal("kind a\nkind a") == "2: a is defined twice"
   expect refusal("kind a\n  x = 1\n  input x") == "3: x is defined twice in a"
   expect refusal("kind a\n  branches = 1").starts_with("2: `branches` already has a meaning")
+  expect refusal("kind a\n  check \"c\": yes\n  check \"c\": no")
+    == `3: the check "c" is defined twice in a`
+  expect refusal("kind a\n  check \"c\": z > 1") == "2: the kind a has no z"
   expect refusal("kind a\n  x") == "2: expected `=`, but the line ends"
   expect refusal("kind a\n  x = 1\nshow x to 10").ends_with("from 0 to 9")
 }

@@ -16,6 +16,13 @@ pub fn of_cell(sheet: Sheet, cell: Cell, reach: Reach) -> Text {
   trace_back(sheet, sheet.field.owner(cell), [cell], reach)
 }
 
+// For a formula that isn't an attribute's, such as a check.
+pub fn of_formula(sheet: Sheet, pipe: Size, formula: Formula) -> Text {
+  scope = sheet.scope(pipe)
+  set_out(scope, none, formula.expr, scope.outcome(formula.expr))
+    + trace_back(sheet, pipe, sheet.field.cells_read(pipe, formula), :this_pipe)
+}
+
 // Sets out these cells, and then those that they read, nearest first and each once.
 fn trace_back(sheet: Sheet, pipe: Size, starts: [Cell], reach: Reach) -> Text {
   field = sheet.field
@@ -29,7 +36,7 @@ fn trace_back(sheet: Sheet, pipe: Size, starts: [Cell], reach: Reach) -> Text {
     if owner != pipe and reach == :this_pipe {
       from_others.push("{name} = {figure(outcome)}")
     } else if field.formula(cell) is some(formula) {
-      text.add(set_out(sheet.scope(owner), name, formula, outcome))
+      text.add(set_out(sheet.scope(owner), name, formula.expr, outcome))
       for needed in field.cells_read(owner, formula) {
         if not seen.has(needed) { waiting.push_back(needed) }
         seen.add(needed)
@@ -46,21 +53,19 @@ fn listing(title: Str, items: [Text]) -> Text {
   if items.is_empty() { "" } else { "  {title}: {items.join(", ")}\n" }
 }
 
-// name = the formula = the same with figures = the result
-fn set_out(scope: Scope, name: Str, formula: Formula, outcome: Outcome) -> Text {
+// Writes the formula, the same with figures, and the result. They take a line each if they're long.
+fn set_out(scope: Scope, name: Str?, expr: Expr, outcome: Outcome) -> Text {
   var trials = ""
-  var steps = [formula.expr.written()] + steps_of(scope, formula.expr, edit trials)
+  var steps = [expr.written()] + steps_of(scope, expr, edit trials)
   steps.push(figure(outcome))
   steps.dedup()
-  one_line = "  {name} = {steps.join(" = ")}"
-  indent = " ".repeat(name.char_count())
-  text = if one_line.char_count() <= line_width {
-    one_line
-  } else {
-    "  {name} = {steps.join("\n  {indent} = ")}"
-  }
 
-  "{text}\n{trials}"
+  lead: Text = if name is some(named) { "  {named} = " } else { "  " }
+  link = if is_comparison(expr) { "-> " } else { "= " }
+  one_line = lead + steps.join(" {link}")
+  if one_line.char_count() <= line_width { return "{one_line}\n{trials}" }
+  indent = " ".repeat(max(lead.char_count() - 2, 4))
+  "{lead}{steps.join("\n{indent}{link}")}\n{trials}"
 }
 
 // Returns the formula with its figures put in, and then with each side of a comparison worked out.

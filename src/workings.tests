@@ -53,9 +53,9 @@ test "long workings take a line for each step" {
   expect shown("  x = own / 3 > 5.333333332 and not (own / 7 > 2.285714285 or own / 0 > 1)", "A")
     == """
         x = own / 3 > 5.333333332 and not (own / 7 > 2.285714285 or own / 0 > 1)
-          = 16 / 3 > 5.333333332 and not (16 / 7 > 2.285714285 or 16 / 0 > 1)
-          = 5.333333333 > 5.333333332 and not (2.285714286 > 2.285714285 or ? > 1)
-          = no
+          -> 16 / 3 > 5.333333332 and not (16 / 7 > 2.285714285 or 16 / 0 > 1)
+          -> 5.333333333 > 5.333333332 and not (2.285714286 > 2.285714285 or ? > 1)
+          -> no
         from the plan: own = 16
       """
 }

@@ -1,0 +1,31 @@
+// Makes each kind's checks at each of its pipes.
+import ./evaluate { Fault, Outcome }
+import ./formula { Formula }
+import ./sheet { Sheet }
+
+pub type Verdict = passed | failed | undecided(Fault)
+
+pub data Check { pipe: Size, title: Str, formula: read Formula, verdict: Verdict }
+
+pub fn at_pipe(sheet: Sheet, pipe: Size) -> List<Check> {
+  var made = List<Check>()
+  for title, formula in sheet.field.kind(pipe).checks {
+    verdict = judge(sheet.scope(pipe).outcome(formula.expr))
+    made.push(Check { pipe, title, formula, verdict })
+  }
+
+  made
+}
+
+fn judge(outcome: Outcome) -> Verdict {
+  // Only a plain yes passes, and only a plain no fails.
+  claim (result is :passed) == (outcome is :known(:truth(true)))
+  claim (result is :failed) == (outcome is :known(:truth(false)))
+
+  match outcome {
+    :known(:truth(true)) => :passed
+    :known(:truth(false)) => :failed
+    :known(other) => :undecided(:problem("{other.written()} isn't yes or no"))
+    :unknown(fault) => :undecided(fault)
+  }
+}

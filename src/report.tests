@@ -1,0 +1,66 @@
+import ./samples { field_of, five_pipes }
+
+fn reported(rules_text: Str, plan_text: Str = five_pipes) -> Report {
+  write(Sheet.new(field_of(rules_text, plan_text)))
+}
+
+// Returns all that follows the table of pipes.
+fn Report.findings(self) -> Text { (@text.cut_text("\n\n").1 else "").trim_end() }
+
+test "a failed check is shown with its workings" {
+  written = reported("""
+    kind tile
+      input own
+      area = own + sum(above.area)
+      check "not overloaded": area <= 30
+    """)
+  expect not written.is_sound
+  expect written.findings() == """
+    FAILED CHECKS
+    A: not overloaded
+      area <= 30 -> 31 <= 30 -> no
+      area = own + sum(above.area) = 16 + sum(B: 11, L3: 4) = 31
+      from the plan: own = 16
+      from other pipes: B.area = 11, L3.area = 4
+
+    5 pipes. Checks: 4 passed, 1 failed.
+    """
+}
+
+test "a kind keeps its parent's checks, apart from those with the same title" {
+  written = reported("""
+    kind base
+      input own
+      check "first": own > 0
+      check "second": no
+    kind tile like base
+      check "second": own / 3 * 3 == own
+    """)
+  expect written.is_sound and written.findings() == "5 pipes. Checks: 10 passed, 0 failed."
+}
+
+test "a check neither passes nor fails on what isn't known" {
+  rules_text = """
+    kind tile
+      x = 1 / 0
+      check "blocked": x > 0
+      check "opposite": not (x > 0)
+      check "a number": 1
+    """
+  written = reported(rules_text, "pipe,kind,into\nA,tile,")
+  expect not written.is_sound
+  expect written.findings() == """
+    COULDN'T BE WORKED OUT
+    A.x: it divides by zero
+      x = 1 / 0 = ?
+
+    A, check "a number": 1 isn't yes or no
+      1
+
+    LEFT OPEN
+    A, check "blocked": depends on A.x
+    A, check "opposite": depends on A.x
+
+    1 pipe. Checks: 0 passed, 0 failed, 3 undecided. 2 figures couldn't be worked out.
+    """
+}

@@ -3,6 +3,7 @@ import unicode
 import ./checks { Check }
 import ./evaluate { Fault }
 import ./formula { Formula }
+import ./materials { Bill }
 import ./number { Places }
 import ./rules { Column }
 import ./sheet { Sheet }
@@ -27,8 +28,12 @@ pub fn write(sheet: Sheet) -> Report {
     for made in checks.at_pipe(sheet, pipe) { findings.add_check(sheet, made) }
   }
 
+  bill = materials.add_up(sheet)
+  findings.add_bill(sheet, bill)
+
   sections: List<Text> = [
     pipe_table(sheet),
+    materials_table(bill),
     section("FAILED CHECKS", findings.failed.join("\n")),
     section("COULDN'T BE WORKED OUT", findings.problems.join("\n")),
     section("LEFT OPEN", findings.held_up.join("")),
@@ -54,6 +59,18 @@ fn Findings.add_check(edit self, sheet: Sheet, made: Check) {
     :undecided(fault) => {
       @undecided_count += 1
       @add_fault(sheet, made.pipe, "check \"{made.title}\"", made.formula, fault)
+    }
+  }
+}
+
+fn Findings.add_bill(edit self, sheet: Sheet, bill: Bill) {
+  for it in bill.omissions {
+    @add_fault(sheet, it.pipe, "material \"{it.title}\"", it.formula, it.fault)
+  }
+
+  for line in bill.lines {
+    if line.quantity is none {
+      @problems.push("{line.label}: the total is too large, beyond 10^15\n")
     }
   }
 }
@@ -110,9 +127,18 @@ fn table_entry(sheet: Sheet, pipe: Size, column: Column) -> Text {
     } else {
       figure.trimmed(usual_places)
     }
-    :text(text) => text
-    :truth(_) => known.written()
+    :text(_) | :truth(_) => known.plain()
   }
+}
+
+fn materials_table(bill: Bill) -> Text {
+  rows: List<List<Text>> = bill.lines.map(line => {
+    [line.label, line.quantity.map(it => it.trimmed(usual_places)) else "?", line.unit]
+  })
+
+  body = unicode.format_table(rows, [:left, :right, :left])
+  if bill.omissions.is_empty() { return section("MATERIALS", body) }
+  "MATERIALS (INCOMPLETE: {bill.omissions.size.with_noun("entry", "entries")} couldn't be counted)\n{body}"
 }
 
 // Lists only the cells where trouble starts, and not those that depend on them.

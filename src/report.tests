@@ -64,3 +64,48 @@ test "a check neither passes nor fails on what isn't known" {
     1 pipe. Checks: 0 passed, 0 failed, 3 undecided. 2 figures couldn't be worked out.
     """
 }
+
+test "materials are added up by label and unit, with the smaller sizes first" {
+  written = reported("""
+    kind tile
+      input own
+      material "\{if own > 4 then 75 else 100} mm \{kind}" in m = own / 10
+      material "tee for \{highest(above.own)}" = branches
+      material "100 mm tile" in rolls = if at_outlet then 1 else 0
+    """)
+  expect written.is_sound
+  expect written.findings() == """
+    MATERIALS
+    75 mm tile   2.4  m
+    100 mm tile  0.7  m
+    tee for 2      2
+    tee for 8      2
+    100 mm tile    1  rolls
+
+    5 pipes. Checks: 0 passed, 0 failed.
+    """
+}
+
+test "a list of materials says when it's short" {
+  written = reported("""
+    kind tile
+      input own
+      size = 8 / (own - 4)
+      material "tile" in m = if own == 1 then "none" else own
+      material "\{size > 0} cap" = 1
+    """)
+  expect not written.is_sound
+  expect written.findings().starts_with("""
+    MATERIALS (INCOMPLETE: 2 entries couldn't be counted)
+    tile     30  m
+    no cap    2
+    yes cap   2
+    """)
+  expect written.text.contains(`L1, material "tile": "none" isn't a number`)
+  expect written.text.contains(`L3, material "{size > 0} cap": depends on L3.size`)
+}
+
+test "a total that's too large isn't given" {
+  written = reported("kind tile\n  input own\n  material \"tile\" = 10 ^ 15")
+  expect not written.is_sound and written.findings().starts_with("MATERIALS\ntile  ?\n")
+}

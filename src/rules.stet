@@ -12,8 +12,9 @@ pub data Rules { library: Library, kinds: List<Kind> = [], columns: List<Column>
 pub data Kind {
   name: Text,
   attributes: List<Attribute> = [],
-  slots: Map<Text, Size> = Map(),      // where each name is in `attributes`
-  checks: Map<Text, Formula> = Map(),  // by title
+  slots: Map<Text, Size> = Map(),                  // where each name is in `attributes`
+  checks: Map<Text, Formula> = Map(),              // by title
+  materials: Map<(Text, Text), Material> = Map(),  // by title and unit
 }
 
 // An attribute comes from the plan, from a formula, or from a formula if the plan leaves it blank.
@@ -21,6 +22,11 @@ pub data Attribute { name: Text, input: InputType?, formula: Formula? }
   where input is not none or formula is not none
 
 pub type InputType = number | text
+
+// The label is the title, split at the formulas in its braces.
+pub data Material { title: Text, label: List<Piece>, unit: Text, quantity: Formula }
+
+pub type Piece = words(Text) | formula(Formula)
 
 // A column of the printed table.
 pub data Column { name: Text, places: Places? = none }
@@ -99,7 +105,15 @@ pub fn Rules.find_kind(self, name: Str) -> Size? { @kinds.find_where(kind => kin
 pub fn Kind.attribute(self, name: Str) -> read Attribute? { @attributes[try @slots.get(name)] }
 
 fn Kind.formulas(self) -> List<Formula> {
-  @attributes.filter_map(attribute => attribute.formula) + @checks.values()
+  var formulas = @attributes.filter_map(attribute => attribute.formula) + @checks.values()
+  for _, material in @materials {
+    formulas.push(material.quantity)
+    for piece in material.label {
+      if piece is :formula(formula) { formulas.push(formula) }
+    }
+  }
+
+  formulas
 }
 
 // Finds a name that the kind's formulas read from their own pipe, but that it doesn't define.
@@ -160,6 +174,7 @@ fn Rules.add_kind(edit self, block: Block, edit parents: Set<Text>) {
 // Returns what the statement defines, which replaces anything of that name from the kind's parent.
 fn Kind.add_member(edit self, take statement: Statement, known: Library) -> Text {
   if statement.eat("check") { return @add_check(statement, known) }
+  if statement.eat("material") { return @add_material(statement, known) }
   @add_attribute(read_attribute(statement, known))
 }
 
@@ -169,6 +184,35 @@ fn Kind.add_check(edit self, take statement: Statement, known: Library) -> Text 
   statement.need(":")
   @checks[title] = parser.parse(statement, known)
   "the check \"{title}\""
+}
+
+// material "TITLE" [in UNIT] = FORMULA
+fn Kind.add_material(edit self, take statement: Statement, known: Library) -> Text {
+  title = statement.eat_kind(:quoted) else fail statement.expected("the material's name, in quotes")
+  label = read_label(title, statement.first_line(), known)
+  unit: Text = if statement.eat("in") { statement.need_word("a unit") } else { "" }
+  statement.need("=")
+  @materials[(title, unit)] = Material {
+    title,
+    label,
+    unit,
+    quantity: parser.parse(statement, known),
+  }
+
+  "the material \"{title}\"{if unit.is_empty() { "" } else { " in {unit}" }}"
+}
+
+fn read_label(title: Str, line: Int, known: Library) -> List<Piece> {
+  var pieces = List<Piece>(), rest = title
+  loop {
+    (words, opened) = rest.cut('{')
+    pieces.push(:words(words))
+    (inside, closed) = (opened else return pieces).cut('}')
+    rest = closed else fail Mistake { line, message: "a brace isn't closed" }
+    statement = source.fragment(inside, line)
+      else fail Mistake { line, message: "these braces are empty" }
+    pieces.push(:formula(parser.parse(statement, known)))
+  }
 }
 
 fn Kind.add_attribute(edit self, take attribute: Attribute) -> Text {
@@ -200,7 +244,9 @@ fn read_attribute(take statement: Statement, known: Library) -> Attribute {
 
 fn read_new_name(edit statement: Statement, known: Library) -> Text {
   name = statement.need_word("a name")
-  if parser.is_reserved(name) or known.has(name) or name is "input" | "check" | "into" {
+  if parser.is_reserved(name)
+      or known.has(name)
+      or name is "input" | "check" | "material" | "into" {
     fail statement.mistake("`{name}` already has a meaning, so choose another name")
   }
 

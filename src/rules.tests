@@ -60,6 +60,9 @@ test "other mistakes" {
   expect refusal("kind a\n  check \"c\": yes\n  check \"c\": no")
     == `3: the check "c" is defined twice in a`
   expect refusal("kind a\n  check \"c\": z > 1") == "2: the kind a has no z"
+  expect refusal("kind a\n  material \"\{z} mm\" = 1") == "2: the kind a has no z"
+  expect refusal("kind a\n  material \"\{z mm\" = 1") == "2: a brace isn't closed"
+  expect refusal("kind a\n  material \"\{} mm\" = 1") == "2: these braces are empty"
   expect refusal("kind a\n  x") == "2: expected `=`, but the line ends"
   expect refusal("kind a\n  x = 1\nshow x to 10").ends_with("from 0 to 9")
 }

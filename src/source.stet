@@ -38,6 +38,11 @@ pub fn blocks(text: Str) -> List<Block> {
   found
 }
 
+// Reads a piece of a line by itself. Returns none if it's blank.
+pub fn fragment(text: Str, line: Int) -> Statement? {
+  Statement { tokens: try Tokens.of(tokenize(text, line)) }
+}
+
 fn tokenize(text: Str, line: Int) -> List<Token> {
   var input = scan.new(text, scan.Comments { line: "#" }), tokens = List<Token>()
   while input.skip_to_token() is some(first) { tokens.push(next_token(edit input, first, line)) }

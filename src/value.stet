@@ -11,3 +11,8 @@ pub fn Value.written(self) -> Text {
     :truth(truth) => if truth { "yes" } else { "no" }
   }
 }
+
+// Writes the value for a reader, with no quotes.
+pub fn Value.plain(self) -> Text {
+  if self is :text(text) { text } else { @written() }
+}

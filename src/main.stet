@@ -2,7 +2,7 @@
 import cli
 import io
 import ./circle
-import ./field { Field }
+import ./field { Cell, Field }
 import ./mistake { Mistake }
 import ./plan
 import ./report { Report }
@@ -14,8 +14,15 @@ data Options { command: Command }
 
 type Command =
   | report(rules: cli.File, plan: cli.File)  // print sizes, depths, materials and failed checks
+  // show how one figure came about
+  | explain(rules: cli.File, plan: cli.File, pipe: Text, attribute: Text, Explain)
+
+data Explain {
+  all: Bool,  // follow the workings into other pipes too
+}
 
 Options is cli.Cli { command as "COMMAND" }
+Explain is cli.Cli
 
 table Exit    | code: u8 {
   sound       | 0
@@ -45,9 +52,22 @@ fn work_out(field: Field) -> Sheet {
   Sheet.new(field) catch found { fail Refusal { message: circle.describe(field, found) } }
 }
 
+fn find_cell(field: Field, pipe_name: Str, attribute: Str) -> Cell {
+  pipe = field.plan.find_pipe(pipe_name)
+    else fail Refusal { message: "the plan has no pipe called {pipe_name}" }
+  field.find_cell(pipe, attribute) else fail Refusal {
+    message: "{pipe_name} has no {attribute}. It has: {field.kind(pipe).slots.keys().join(", ")}",
+  }
+}
+
 fn run(command: Command) -> Report {
   match command {
     :report(rules_file, plan_file) => report.write(work_out(load(rules_file, plan_file)))
+    :explain(rules_file, plan_file, pipe, attribute, options) => {
+      laid = load(rules_file, plan_file)
+      cell = find_cell(laid, pipe, attribute)
+      report.explain(work_out(laid), cell, if options.all { :whole_field } else { :this_pipe })
+    }
   }
 }
 

@@ -91,6 +91,35 @@ test "a circle within one pipe counts, even on the side of an `if` that isn't ta
   })
 }
 
+test "one figure can be explained" with scenarios {
+  with_files(gathering, () => {
+    expect run_command("explain rules plan B area") == CommandResult {
+      stdout: """
+        B.area = 11
+          area = own + sum(above.area) = 8 + sum(L1: 1, L2: 2) = 11
+          from the plan: own = 8
+          from other pipes: L1.area = 1, L2.area = 2
+
+        """,
+    }
+
+    expect run_command("explain rules plan B area --all").stdout.contains("L2.own = 2")
+    expect run_command("explain rules plan Z area") == refused("the plan has no pipe called Z")
+    expect run_command("explain rules plan B size")
+      == refused("B has no size. It has: own, area, depth")
+  })
+}
+
+test "explaining an unknown figure names its cause" with scenarios {
+  with_files(gathering, "pipe,kind,into,own\nA,tile,,1\nB,tile,A,0\nC,tile,B,0", () => {
+    explained = run_command("explain rules plan C depth")
+    expect explained.exit_code == 1
+    expect explained.stdout.starts_with(
+      "C.depth: depends on B.depth, which couldn't be worked out\n"
+    )
+  })
+}
+
 test "a mistake is reported with its file and line" with scenarios {
   with_files(gathering, "pipe,kind,into,own\nA,tile,,", () => {
     expect run_command("report rules plan") == refused("plan:2: A needs a value for own")

@@ -1,13 +1,14 @@
-// The report on a whole field.
+// The reports on a whole field, and on one figure.
 import unicode
 import ./checks { Check }
 import ./evaluate { Fault }
+import ./field { Cell }
 import ./formula { Formula }
 import ./materials { Bill }
 import ./number { Places }
 import ./rules { Column }
 import ./sheet { Sheet }
-import ./workings
+import ./workings { Reach }
 
 pub data Report { text: Text, is_sound: Bool }
 
@@ -42,6 +43,21 @@ pub fn write(sheet: Sheet) -> Report {
   Report {
     text: sections.filter(text => not text.is_empty()).join("\n"),
     is_sound: findings.failed.is_empty() and findings.problems.is_empty(),
+  }
+}
+
+pub fn explain(sheet: Sheet, cell: Cell, reach: Reach) -> Report {
+  outcome = sheet.outcome(cell)
+  answer = match outcome {
+    :known(known) => " = {known.written()}"
+    :unknown(:problem(reason)) => ": {reason}"
+    :unknown(:blocked(cause)) =>
+      ": depends on {sheet.field.cell_name(cause)}, which couldn't be worked out"
+  }
+
+  Report {
+    text: "{sheet.field.cell_name(cell)}{answer}\n{workings.of_cell(sheet, cell, reach)}",
+    is_sound: outcome is :known(_),
   }
 }
 
@@ -145,9 +161,8 @@ fn materials_table(bill: Bill) -> Text {
 fn list_problems(sheet: Sheet) -> List<Text> {
   var problems = List<Text>()
   for cell in 0..sheet.field.cell_count() {
-    if sheet.outcome(cell) is :unknown(:problem(reason)) {
-      shown = workings.of_cell(sheet, cell, :this_pipe)
-      problems.push("{sheet.field.cell_name(cell)}: {reason}\n{shown}")
+    if sheet.outcome(cell) is :unknown(:problem(_)) {
+      problems.push(explain(sheet, cell, :this_pipe).text)
     }
   }
 

@@ -137,3 +137,15 @@ test "a reader that goes away ends the tool with 141" with scenarios {
     expect process.wait_for_exit(1m) == 141
   })
 }
+
+const example_rules: [u8] = embed "../examples/tile.drain"
+const example_plan: [u8] = embed "../examples/quarter.csv"
+const example_report: [u8] = embed "../examples/quarter.txt"
+
+test "the example gives the report that's kept beside it" with scenarios {
+  with_files(example_rules.utf8_lossy(), example_plan.utf8_lossy(), () => {
+    expect run_command("report rules plan")
+      == CommandResult { exit_code: 1, stdout: example_report.utf8_lossy() }
+    expect run_command("explain rules plan L6 depth_high --all").exit_code == 0
+  })
+}

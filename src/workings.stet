@@ -53,19 +53,21 @@ fn listing(title: Str, items: [Text]) -> Text {
   if items.is_empty() { "" } else { "  {title}: {items.join(", ")}\n" }
 }
 
-// Writes the formula, the same with figures, and the result. They take a line each if they're long.
+// Writes the formula, the same with figures, and the result.
 fn set_out(scope: Scope, name: Str?, expr: Expr, outcome: Outcome) -> Text {
   var trials = ""
-  var steps = [expr.written()] + steps_of(scope, expr, edit trials)
-  steps.push(figure(outcome))
-  steps.dedup()
-
+  steps = [expr.written()] + steps_of(scope, expr, edit trials) + [figure(outcome)]
   lead: Text = if name is some(named) { "  {named} = " } else { "  " }
-  link = if is_comparison(expr) { "-> " } else { "= " }
-  one_line = lead + steps.join(" {link}")
-  if one_line.char_count() <= line_width { return "{one_line}\n{trials}" }
+  lay_out(lead, steps, link: if is_comparison(expr) { "->" } else { "=" }) + trials
+}
+
+// The steps take a line each if they don't fit on one.
+fn lay_out(lead: Str, take steps: List<Text>, link: Str) -> Text {
+  steps.dedup()
+  one_line = "{lead}{steps.join(" {link} ")}"
+  if one_line.char_count() <= line_width { return "{one_line}\n" }
   indent = " ".repeat(max(lead.char_count() - 2, 4))
-  "{lead}{steps.join("\n{indent}{link}")}\n{trials}"
+  "{lead}{steps.join("\n{indent}{link} ")}\n"
 }
 
 // Returns the formula with its figures put in, and then with each side of a comparison worked out.
@@ -127,10 +129,8 @@ fn sizes_tried(scope: Scope, catalog: Str, condition: Expr) -> Text {
   var text = ""
   for row in scope.catalog(catalog).rows.sorted_by(it => it.size.units) {
     trial = Scope { ..scope, candidate: row }
-    var steps = steps_of(trial, condition, edit text)
-    steps.push(figure(trial.outcome(condition)))
-    steps.dedup()
-    text.add("    {catalog} {row.size.trimmed()}: {steps.join(" -> ")}\n")
+    steps = steps_of(trial, condition, edit text) + [figure(trial.outcome(condition))]
+    text.add(lay_out("    {catalog} {row.size.trimmed()}: ", steps, link: "->"))
     if picked == :known(:number(row.size)) { break }
   }
 

@@ -1,0 +1,48 @@
+#!/bin/sh
+# Runs the built program on fields that are far longer and wider than any real one.
+set -eu
+
+count=100000
+
+# Writes a plan in which pipe i drains into the pipe that the awk expression $1 gives.
+write_plan() {
+  awk -v count=$count 'BEGIN {
+    print "pipe,kind,into,length"
+    for (i = count - 1; i > 0; i--) print "P" i ",tile,P" ('"$1"') ",0.1"
+    print "P0,tile,,0.1"
+  }' > plan
+}
+
+cat > rules <<'END'
+catalog pe
+  size  serves
+  100   100
+  600   10000
+kind tile
+  input length
+  upstream = length + sum(above.upstream)
+  whole = if at_outlet then upstream else below.whole
+  size = smallest pe where pe.serves >= upstream
+  check "sees the whole field": whole == 10000
+  material "tile" in m = length
+END
+
+for shape in 'i - 1' '0' 'int((i - 1) / 2)'; do
+  write_plan "$shape"
+  "$PROGRAM" report rules plan > out
+  grep -Eq '^P0 +tile +\(outlet\) +0.1 +10000 +10000 +600$' out
+  grep -qx 'tile  10000  m' out
+  grep -qx '100,000 pipes. Checks: 100,000 passed, 0 failed.' out
+  "$PROGRAM" explain rules plan P7 whole --all > out
+  grep -qx 'P7.whole = 10000' out
+done
+
+# A circle that could go the whole length of a main and back is shown in a few lines.
+write_plan 'i - 1'
+sed 's/upstream = length/upstream = whole + length/' rules > circular
+code=0
+"$PROGRAM" report circular plan > out 2> err || code=$?
+[ "$code" = 2 ]
+[ ! -s out ]
+grep -q 'go round in a circle' err
+[ "$(wc -l < err)" -le 5 ]

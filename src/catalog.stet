@@ -60,21 +60,20 @@ pub fn Catalog.row_of_size(self, size: Number) -> read Row? {
   @rows.first_where(row => row.size.is_same(size))
 }
 
-// Picks a size, given whether each row qualifies. The rows may be listed in any order.
-pub fn Catalog.smallest(self, qualifies: [Bool]) -> Number? {
-  require qualifies.size == @rows.size
-  claim (result is none) == every verdict in qualifies { not verdict }
-  claim if result is some(size) {
-    (any at, row in @rows { qualifies[at] and row.size == size }) and every at, row in @rows {
-      if qualifies[at] { size.units <= row.size.units }
+// Finds the smallest of the rows that are eligible. The rows may be listed in any order.
+pub fn Catalog.smallest(self, is_eligible: [Bool]) -> Size? {
+  require is_eligible.size == @rows.size
+  claim (result is none) == every eligible in is_eligible { not eligible }
+  claim if result is some(best) {
+    best < @rows.size and is_eligible[best] and every at, row in @rows {
+      if is_eligible[at] { @rows[best].size.units <= row.size.units }
     }
   }
 
-  var best: Number? = none
+  var best: Size? = none
   for at, row in @rows {
-    if qualifies[at] and not (best is some(size) and size.units <= row.size.units) {
-      best = row.size
-    }
+    is_beaten = best is some(other) and @rows[other].size.units <= row.size.units
+    if is_eligible[at] and not is_beaten { best = at }
   }
 
   best

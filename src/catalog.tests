@@ -7,8 +7,8 @@ fn refusal(lines: Str) -> Text {
 
 test "the smallest size is picked from rows in any order" {
   tile = listed("  size label  lap\n   200 \"8 in\" -1\n  1000 \"40 in\" yes\n   150 \"6 in\" .5")
-  expect tile.smallest([true, true, true]) == number.whole(150)
-  expect tile.smallest([true, true, false]) == number.whole(200)
+  expect tile.smallest([true, true, true]) == 2
+  expect tile.smallest([true, true, false]) == 0
   expect tile.smallest([false, false, false]) is none
   expect tile.row_of_size(number.whole(200)) is some(row) and row.cells[2].written() == "-1"
 }

@@ -95,9 +95,37 @@ fn Scope.fact(self, pipe: Size, fact: Fact) -> Value {
 }
 
 fn Scope.lookup(self, listing: Catalog, condition: Expr) -> Number {
-  qualifies = listing.rows.map(row => Scope { ..self, candidate: row }.truth(condition))
-  listing.smallest(qualifies) else fail Fault.problem("no size of {listing.name} qualifies")
+  pick_size(listing, listing.rows.map(row => Scope { ..self, candidate: row }.outcome(condition)))
 }
+
+// `outcomes` has the condition's outcome for each row. A size that can't be judged might have
+// qualified, so it stops the lookup unless a smaller one qualifies.
+fn pick_size(listing: Catalog, outcomes: [Outcome]) -> Number {
+  require outcomes.size == listing.rows.size
+
+  // The size that's picked is listed and qualifies, and every smaller one is known not to.
+  claim if succeeds {
+    (any at, row in listing.rows { row.size == result and outcomes[at] is :known(:truth(true)) })
+      and every at, row in listing.rows {
+        if row.size.units < result.units { outcomes[at] is :known(:truth(false)) }
+      }
+  }
+
+  // If every size can be judged, it only fails when none qualifies.
+  claim if every outcome in outcomes { outcome is :known(:truth(_)) } {
+    fails == every outcome in outcomes { outcome is :known(:truth(false)) }
+  }
+
+  at = listing.smallest(outcomes.map(outcome => not rules_out(outcome)))
+    else fail Fault.problem("no size of {listing.name} qualifies")
+  match outcomes[at] {
+    :known(:truth(_)) => listing.rows[at].size
+    :known(other) => fail Fault.problem("{other.written()} isn't yes or no")
+    :unknown(fault) => fail fault
+  }
+}
+
+pub fn rules_out(outcome: Outcome) -> Bool { outcome is :known(:truth(false)) }
 
 fn Scope.listed(self, column: CatalogColumn, size: Number) -> Value {
   row = @catalog(column.catalog).row_of_size(size)

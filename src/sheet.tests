@@ -122,6 +122,11 @@ test "a row that can't be judged isn't passed over" {
     == "100 (no size of pe qualifies) (it divides by zero) 200 (it divides by zero)"
 }
 
+test "a larger size that can't be judged doesn't spoil a smaller one that qualifies" {
+  expect with_tile("smallest pe where sqrt(5 - pe.flow) > 0 and pe.flow >= min(own, 4)")
+    == "100 150 100 150 150"
+}
+
 test "a catalog's other columns are read by size" {
   expect with_tile("pe[if at_outlet then 125 else min(own, 2) * 100].flow")
     == "2 (pe doesn't list the size 125) 9 9 9"

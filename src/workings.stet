@@ -123,15 +123,15 @@ fn with_figures(scope: Scope, expr: Expr, edit trials: Text) -> Text {
   })
 }
 
-// Shows the sizes from the smallest up, as far as the one that's picked.
+// Shows the sizes from the smallest up, as far as the first that isn't ruled out.
 fn sizes_tried(scope: Scope, catalog: Str, condition: Expr) -> Text {
-  picked = scope.outcome(:lookup(catalog, condition))
   var text = ""
   for row in scope.catalog(catalog).rows.sorted_by(it => it.size.units) {
     trial = Scope { ..scope, candidate: row }
-    steps = steps_of(trial, condition, edit text) + [figure(trial.outcome(condition))]
+    outcome = trial.outcome(condition)
+    steps = steps_of(trial, condition, edit text) + [figure(outcome)]
     text.add(lay_out("    {catalog} {row.size.trimmed()}: ", steps, link: "->"))
-    if picked == :known(:number(row.size)) { break }
+    if not evaluate.rules_out(outcome) { break }
   }
 
   text

@@ -131,3 +131,11 @@ pub fn Number.fixed(self, places: Places) -> Text {
 
 // Writes the number with at most this many places.
 pub fn Number.trimmed(self, places: Places = 9) -> Text { @fixed(places).without_trailing_zeros() }
+
+// Writes 3 places, or enough more for 3 significant digits, so that a slight grade doesn't read
+// as 0.
+pub fn Number.brief(self) -> Text {
+  var places: Places = 3
+  while places < 9 and @billionths().abs() < 10.pow(11 - places) { places += 1 }
+  @trimmed(places)
+}

@@ -23,6 +23,12 @@ test "rounding" {
   expect n("99.5").fixed(0) == "100" and n("99.5").trimmed(0) == "100"
 }
 
+test "a brief number keeps three digits, however small it is" {
+  expect n("548.12345").brief() == "548.123" and n("0.12345").brief() == "0.123"
+  expect n("0.012345").brief() == "0.0123" and n("-0.00041666").brief() == "-0.000417"
+  expect n("0.000000002").brief() == "0.000000002" and n("0").brief() == "0"
+}
+
 test "powers and roots" {
   expect n("1.1").to_power(n("2")) == n("1.21") and n("-2").to_power(n("3")) == n("-8")
   expect n("1000").to_power(n("8").divided_by(n("3"))) == n("100000000")

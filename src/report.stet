@@ -5,14 +5,11 @@ import ./evaluate { Fault }
 import ./field { Cell }
 import ./formula { Formula }
 import ./materials { Bill }
-import ./number { Places }
 import ./rules { Column }
 import ./sheet { Sheet }
 import ./workings { Reach }
 
 pub data Report { text: Text, is_sound: Bool }
-
-const usual_places: Places = 3
 
 // What needs the reader's attention. Each entry is one or more whole lines.
 type Findings {
@@ -141,7 +138,7 @@ fn table_entry(sheet: Sheet, pipe: Size, column: Column) -> Text {
     :number(figure) => if column.places is some(places) {
       figure.fixed(places)
     } else {
-      figure.trimmed(usual_places)
+      figure.brief()
     }
     :text(_) | :truth(_) => known.plain()
   }
@@ -149,7 +146,7 @@ fn table_entry(sheet: Sheet, pipe: Size, column: Column) -> Text {
 
 fn materials_table(bill: Bill) -> Text {
   rows: List<List<Text>> = bill.lines.map(line => {
-    [line.label, line.quantity.map(it => it.trimmed(usual_places)) else "?", line.unit]
+    [line.label, line.quantity.map(it => it.brief()) else "?", line.unit]
   })
 
   body = unicode.format_table(rows, [:left, :right, :left])

@@ -17,3 +17,24 @@
 5. A figure that couldn't be worked out never passes for one that could. No check passes on it, and
    no list of materials is short without saying so.
 6. A plan is only accepted if all of its pipes drain to its one outlet.
+
+## Other rules
+- Names are matched exactly, capitals included. Spaces around a plan's cell don't count.
+- A plan is refused if it has a column that no kind takes, or a value that its pipe's kind doesn't.
+- Only the first mistake in a file is reported, and only one circle. A circle stops `explain` too.
+- A value in the plan replaces that input's formula at that pipe, so it can break a circle.
+- A kind that others are `like` may read attributes that only they define. No pipe can then be of it.
+- Reading an attribute that a neighbor's kind lacks is a fault. The branch is never skipped.
+- `and` and `or` stop once their answer is settled, and `if` works out only the side that it takes.
+- A gathering's term can't hold another gathering, and a lookup can't hold another lookup.
+- With no branches, `sum` and `count` are 0, `any` is no and `all` is yes.
+- A size that can't be judged stops a lookup, unless a smaller one qualifies.
+- A catalog can't list a size twice, so a lookup has no ties.
+- A number that rounds to 0 at 9 places counts as zero, so it can't be divided by. Halves round away
+  from zero.
+- A formula may nest about 160 brackets deep.
+- Tables give 3 decimal places unless `show` says otherwise, and more if it takes more to give 3
+  digits. Workings give 9. With no `show`, the table has every attribute.
+- In the table, `-` means that the pipe's kind has no such attribute.
+- A material whose quantity is 0 at a pipe is left out there. A negative quantity is a deduction.
+- Workings read the attributes that were computed, and only repeat the arithmetic inside a formula.

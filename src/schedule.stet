@@ -18,7 +18,6 @@ pub fn work_out<T: Owned>(needs: Graph, compute: fn(Size, [T?]) -> T) -> List<T?
   order = find_order(needs)
   var results: List<T?> = List.filled_by(needs.node_count, _ => none)
   for at, cell in order {
-    invariant results.size == needs.node_count
     invariant every other in 0..results.size {
       (results[other] is not none) == order[..at].has(u32(other))
     }

@@ -56,7 +56,6 @@ fn list_branches(below: [Size?]) -> List<List<Size>> {
 
   var above = List.filled(below.size, List<Size>())
   for branch, into in below {
-    invariant above.size == below.size
     invariant every pipe, branches in above {
       branches == range_list(0, branch).filter(done => below[done] is some(to) and to == pipe)
     }

@@ -32,6 +32,7 @@
 - A catalog can't list a size twice, so a lookup has no ties.
 - A number that rounds to 0 at 9 places counts as zero, so it can't be divided by. Halves round away
   from zero.
+- A setting is worked out once. One that has no answer is a fault of each formula that comes to use it.
 - A formula may nest about 160 brackets deep.
 - Tables give 3 decimal places unless `show` says otherwise, and more if it takes more to give 3
   digits. Workings give 9. With no `show`, the table has every attribute.

@@ -1,4 +1,5 @@
-// Works out one formula at one pipe. Attributes are only looked up here, and never computed.
+// Works out one formula at one pipe. Attributes and settings are only looked up here, and never
+// computed.
 import ./catalog { Catalog, Row }
 import ./field { Cell, Field }
 import ./formula { Builtin, CatalogColumn, Expr, Fact, Gathering, Link, Operator, Place, Reference }
@@ -11,8 +12,11 @@ pub type Fault =
   | problem(Text)  // The formula itself has no answer, for this reason.
   | blocked(Cell)  // It depends on this cell, which has a problem.
 
+pub type Settings = Map<Text, Outcome>
+
 pub data Scope {
   field: read Field,
+  settings: read Settings,
   outcomes: [Outcome?],
   pipe: Size,
   branch: Size? = none,         // what `above` stands for
@@ -40,7 +44,8 @@ pub fn Scope.value(self, expr: Expr) -> Value fails Fault {
     }
     :builtin(builtin, arguments) =>
       :number(apply_builtin(builtin, arguments.map(it => @number(it))))
-    :defined(name, arguments) => {
+    :setting(name) => @setting(name)
+    :call(name, arguments) => {
       values = arguments.map(it => @value(it))
       Scope { ..self, arguments: values }.value(@field.rules.library.definition(name).body)
     }
@@ -82,6 +87,13 @@ fn Scope.attribute(self, reference: Reference) -> Value {
     :known(known) => known
     :unknown(:problem(_)) => fail Fault.blocked(cell)
     :unknown(:blocked(cause)) => fail Fault.blocked(cause)
+  }
+}
+
+fn Scope.setting(self, name: Str) -> Value {
+  match @settings.get(name) else panic("a setting is worked out before all that can use it") {
+    :known(known) => known
+    :unknown(fault) => fail fault
   }
 }
 

@@ -26,7 +26,8 @@ pub type Expr =
   | chain(Expr, List<Link>)  // Its operators bind equally, and apply from left to right.
   | choice(condition: Expr, chosen: Expr, otherwise: Expr)
   | builtin(Builtin, List<Expr>)
-  | defined(name: Text, List<Expr>)  // a `let`, with its arguments if it takes any
+  | setting(name: Text)           // a `let` with no parameters
+  | call(name: Text, List<Expr>)  // any other `let`, with its arguments
   | parameter(name: Text, position: Size)
   | gather(Gathering, term: Expr, extra: Expr?)
   | lookup(catalog: Text, condition: Expr)  // smallest tile where …
@@ -92,12 +93,8 @@ pub fn Expr.written_with(self, substitute: fn(Expr) -> Text?) -> Text {
       "{start} else {otherwise.written_with(substitute)}"
     }
     :builtin(builtin, arguments) => written_call(builtin.name, arguments, substitute)
-    :defined(name, arguments) => if arguments.is_empty() {
-      name
-    } else {
-      written_call(name, arguments, substitute)
-    }
-    :parameter(name, _) => name
+    :call(name, arguments) => written_call(name, arguments, substitute)
+    :setting(name) | :parameter(name, _) => name
     :gather(gathering, term, extra) => {
       rest = if extra is some(more) { ", {more.written_with(substitute)}" } else { "" }
       "{gathering.name}({term.written_with(substitute)}{rest})"

@@ -164,7 +164,7 @@ fn Parser.use_definition(edit self, name: Str, definition: Definition) -> Expr {
     fail @input.mistake("{name} takes {definition.parameter_count.with_noun("value", "values")}")
   }
 
-  :defined(name, arguments)
+  if arguments.is_empty() { :setting(name) } else { :call(name, arguments) }
 }
 
 fn Parser.arguments(edit self) -> List<Expr> {

@@ -1,24 +1,40 @@
 // A field with every attribute of every pipe worked out.
-import ./evaluate { Outcome, Scope }
+import ./evaluate { Outcome, Scope, Settings }
 import ./field { Cell, Field }
 import ./schedule
 
-pub type Sheet { pub readonly field: read Field, outcomes: List<Outcome?> }
+pub type Sheet { pub readonly field: read Field, settings: Settings, outcomes: List<Outcome?> }
 
 // Fails with a `schedule.Circle` if the formulas have no order.
 pub fn Sheet.new(field: Field) -> Sheet {
-  outcomes = schedule.work_out<Outcome>(field.needs(), (cell, done) => compute(field, cell, done))
-  Sheet { field, outcomes }
+  settings = work_out_settings(field)
+  outcomes =
+    schedule.work_out<Outcome>(field.needs(), (cell, done) => compute(field, settings, cell, done))
+  Sheet { field, settings, outcomes }
 }
 
-fn compute(field: Field, cell: Cell, outcomes: [Outcome?]) -> Outcome {
+// A setting only uses those above it, and reads nothing of a pipe, so any pipe will do for it.
+fn work_out_settings(field: Field) -> Settings {
+  var settings: Settings = Map()
+  for name, definition in field.rules.library.definitions {
+    if definition.parameter_count > 0 { continue }
+    outcome = Scope { field, settings, outcomes: [], pipe: 0 }.outcome(definition.body)
+    settings[name] = outcome
+  }
+
+  settings
+}
+
+fn compute(field: Field, settings: Settings, cell: Cell, outcomes: [Outcome?]) -> Outcome {
   if field.given(cell) is some(given) { return :known(given) }
   formula = field.formula(cell) else panic("a plan gives each input that has no formula")
-  Scope { field, outcomes, pipe: field.owner(cell) }.outcome(formula.expr)
+  Scope { field, settings, outcomes, pipe: field.owner(cell) }.outcome(formula.expr)
 }
 
 pub fn Sheet.outcome(self, cell: Cell) -> read Outcome {
   @outcomes[cell] else panic("every cell is computed")
 }
 
-pub fn Sheet.scope(self, pipe: Size) -> Scope { Scope { field: @field, outcomes: @outcomes, pipe } }
+pub fn Sheet.scope(self, pipe: Size) -> Scope {
+  Scope { field: @field, settings: @settings, outcomes: @outcomes, pipe }
+}

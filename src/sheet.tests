@@ -155,3 +155,14 @@ test "formulas share settings and functions" {
     """)
     == "1 136 2 38 4"
 }
+
+test "a setting is worked out once, however often it's used" {
+  doublings = List.filled_by(49, n => "let a{n + 1} = a{n} + a{n}").join("\n")
+  expect alone("a49\nlet a0 = 1\n{doublings}") == "{2.pow(49)}"
+}
+
+test "a setting with no answer only spoils the figures that use it" {
+  lets = "let broken = 1 / 0\nlet later = broken + 1"
+  expect alone("later\n{lets}") == "(it divides by zero)"
+  expect alone("if no then later else 5\n{lets}") == "5"
+}

@@ -95,7 +95,7 @@ fn is_comparison(expr: Expr) -> Bool {
 
 fn with_figures(scope: Scope, expr: Expr, edit trials: Text) -> Text {
   expr.written_with(part => match part {
-    :attribute(_) | :fact(_, _) | :candidate(_) | :defined(_, []) => operand(scope.outcome(part))
+    :attribute(_) | :fact(_, _) | :candidate(_) | :setting(_) => operand(scope.outcome(part))
     :listed(_, size) => {
       _ = with_figures(scope, size, edit trials)
       operand(scope.outcome(part))

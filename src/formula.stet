@@ -65,6 +65,33 @@ pub type Builtin = min | max | abs | sqrt | round | floor | ceil
 // The ways to combine one term from each branch above.
 pub type Gathering = sum | count | highest | lowest | any | all
 
+// The formulas that stand directly inside this one.
+pub fn Expr.parts(self) -> List<read Expr> {
+  match self {
+    :literal(_, _)
+      | :attribute(_)
+      | :fact(_, _)
+      | :setting(_)
+      | :parameter(_, _)
+      | :candidate(_) => []
+    :group(inner) | :negative(inner) | :opposite(inner) | :lookup(_, inner) | :listed(_, inner) => [
+      inner,
+    ]
+    :chain(first, links) => {
+      var parts: List<read Expr> = [first]
+      for link in links { parts.push(link.operand) }
+      parts
+    }
+    :choice(condition, chosen, otherwise) => [condition, chosen, otherwise]
+    :builtin(_, arguments) | :call(_, arguments) => {
+      var parts = List<read Expr>()
+      for argument in arguments { parts.push(argument) }
+      parts
+    }
+    :gather(_, term, extra) => if extra is some(more) { [term, more] } else { [term] }
+  }
+}
+
 pub fn Reference.written(self) -> Text { "{@place.prefix}{@name}" }
 
 pub fn Expr.written(self) -> Text { @written_with(_ => none) }

@@ -1,5 +1,6 @@
 // What a rules file defines outside of its kinds, for any formula to use.
 import ./catalog { Catalog }
+import ./effort { Effort }
 import ./formula { Expr }
 
 pub data Library {
@@ -9,7 +10,11 @@ pub data Library {
 
 // A `let`. One with no parameters is a setting. It can only use those above it, so none is
 // circular.
-pub data Definition { parameter_count: Size, body: Expr }
+pub data Definition {
+  parameter_count: Size,
+  body: Expr,
+  effort: Effort?,  // none for a setting, which is only worked out once
+}
 
 pub fn Library.has(self, name: Str) -> Bool { @catalogs.has(name) or @definitions.has(name) }
 

@@ -1,5 +1,6 @@
 // The contractor's rules file: the kinds of pipe, and the formulas for each.
 import ./catalog
+import ./effort { Effort }
 import ./formula { Formula }
 import ./library { Definition, Library }
 import ./mistake { Mistake }
@@ -90,8 +91,17 @@ fn add_definition(edit known: Library, take statement: Statement) {
   }
 
   statement.need("=")
+  line = statement.first_line()
   body = parser.parse(statement, known, parameters).expr
-  known.definitions[name] = Definition { parameter_count: parameters.size, body }
+  per_call: Effort? = if parameters.is_empty() {
+    none
+  } else {
+    effort.of(body, known) catch excess {
+      fail Mistake { line, message: "{name} {excess.message}, with the functions that it calls" }
+    }
+  }
+
+  known.definitions[name] = Definition { parameter_count: parameters.size, body, effort: per_call }
 }
 
 fn read_library_name(edit statement: Statement, known: Library) -> Text {

@@ -66,3 +66,19 @@ test "other mistakes" {
   expect refusal("kind a\n  x") == "2: expected `=`, but the line ends"
   expect refusal("kind a\n  x = 1\nshow x to 10").ends_with("from 0 to 9")
 }
+
+// The functions f0 to f`last`, each of which has `body`, with @ for the one before it.
+fn functions(last: Int, body: Str) -> Text {
+  lets = List.filled_by(last, n => "let f{n + 1}(n) = {body.replace("@", "f{n}")}")
+  "let f0(n) = n\n{lets.join("\n")}\nkind a\ncatalog pe\n  size\n  1\n  2\n  3\n  4"
+}
+
+test "a function that would take too long or go too deep is refused" {
+  too_long = "takes more than 1,000,000 steps, with the functions that it calls"
+  expect refusal(functions(17, "@(n) + @(n)")) == "accepted"
+  expect refusal(functions(33, "@(n) + @(n)")) == "19: f18 {too_long}"
+  expect refusal(functions(33, "@(@(n))")) == "19: f18 {too_long}"
+  expect refusal(functions(33, "smallest pe where @(n) > 9")) == "10: f9 {too_long}"
+  expect refusal(functions(100, "{"-".repeat(99)}@(n)"))
+    == "101: f100 is nested more than 10,000 deep, with the functions that it calls"
+}

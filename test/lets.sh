@@ -19,3 +19,19 @@ explain_chain() {
 
 explain_chain 200000 '' '@ + 1'
 grep -qx 'A.x = 200001' out
+
+# A chain of $1 functions that are each $2 comes to $3, and one more is refused.
+try_deepest() {
+  explain_chain "$1" '(n)' "$2"
+  grep -qx "A.x = $3" out
+  code=0
+  explain_chain $(($1 + 1)) '(n)' "$2" || code=$?
+  [ "$code" = 2 ]
+  grep -q 'is nested more than 10,000 deep' err
+}
+
+try_deepest 9999 '@' 1
+try_deepest 4999 '@ + 1' 5000
+try_deepest 4999 'abs(@)' 1
+try_deepest 4999 'pe[@].size' 1
+try_deepest 3333 'smallest pe where @ > 0' 1

@@ -12,6 +12,17 @@ pub type Tree {
   }
   // A pipe's branches are just those that drain into it, and each is listed once.
   claim every pipe, branches in @above { lists_branches(branches, @below, pipe) }
+  // The water of every pipe reaches the outlet.
+  claim every pipe in 0..@below.size { flows_to(@below, pipe, @below.size) == @outlet }
+
+// Where water has got to after this many steps down from a pipe. It stops at one with none below.
+pub spec fn flows_to(below: [Size?], pipe: Int, steps: Int) -> Int {
+  if steps > 0 and below.get(pipe) is some(some(next)) {
+    flows_to(below, next, steps - 1)
+  } else {
+    pipe
+  }
+}
 
 pub spec fn lists_branches(branches: [Size], below: [Size?], pipe: Int) -> Bool {
   branches
@@ -41,9 +52,42 @@ pub fn Tree.new(below: [Size?]) -> Tree {
 }
 
 fn find_ring(below: [Size?]) -> List<Size>? {
+  claim if result is none {
+    every pipe in 0..below.size { below.get(flows_to(below, pipe, below.size)) is some(none) }
+  }
+
   flow = graph.Graph.of(below, (edit edges, into) => if into is some(next) { edges.add(next) })
-  _ = flow.reverse_toposort() catch cycle { return cycle.nodes.map(pipe => Size(pipe)) }
+  _order = flow.reverse_toposort() catch cycle { return cycle.nodes.map(pipe => Size(pipe)) }
+  prove every pipe, into in below {
+    if into is some(next) { flow.successors(pipe).any(it => it == next) }
+  }
+
+  prove every at in 0.._order.size {
+    below.get(flows_to(below, _order[at], below.size)) is some(none)
+  } by {
+    runs_out(below, _order, at, below.size)
+  }
+
   none
+}
+
+// If each pipe is listed after the one below it, water can only move toward the start of the list.
+proof fn runs_out(below: [Size?], order: [u32], at: Int, steps: Int) {
+  require 0 <= at < order.size, at <= steps
+  require every i, pipe in order {
+    pipe < below.size
+      and if below[pipe] is some(next) {
+        any j in 0..i { order[j] == next }
+      }
+  }
+
+  claim below.get(flows_to(below, order[at], steps)) is some(none)
+  decreases at
+
+  if below[order[at]] is some(next)
+      and order[..at].find_where(pipe => pipe == next) is some(earlier) {
+    runs_out(below, order, earlier, steps - 1)
+  }
 }
 
 fn list_branches(below: [Size?]) -> List<List<Size>> {

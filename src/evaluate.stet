@@ -29,6 +29,14 @@ pub fn Scope.outcome(self, expr: Expr) -> Outcome {
 }
 
 pub fn Scope.value(self, expr: Expr) -> Value fails Fault {
+  claim if expr is :gather(gathering, term, extra) {
+    if succeeds {
+      result == @gather(gathering, term, extra)
+    } else {
+      @gather(gathering, term, extra) fails _
+    }
+  }
+
   match expr {
     :literal(literal, _) => literal
     :attribute(reference) => @attribute(reference)
@@ -50,11 +58,7 @@ pub fn Scope.value(self, expr: Expr) -> Value fails Fault {
       Scope { ..self, arguments: values }.value(@field.rules.library.definition(name).body)
     }
     :parameter(_, position) => @arguments[position]
-    :gather(gathering, term, extra) => {
-      var terms = @branches().map(branch => Scope { ..self, branch }.value(term))
-      if extra is some(more) { terms.push(@value(more)) }
-      gather(gathering, terms)
-    }
+    :gather(gathering, term, extra) => @gather(gathering, term, extra)
     :lookup(name, condition) => :number(@lookup(@catalog(name), condition))
     :candidate(column) =>
       (@candidate else panic("the parser only allows this in a lookup")).cells[column.position]
@@ -104,6 +108,35 @@ fn Scope.fact(self, pipe: Size, fact: Fact) -> Value {
     :branches => :number(number.whole(@field.plan.tree.above[pipe].size))
     :at_outlet => :truth(pipe == @field.plan.tree.outlet)
   }
+}
+
+fn Scope.gather(self, gathering: Gathering, term: Expr, extra: Expr?) -> Value {
+  // No branch is passed over because its term has no answer.
+  claim if succeeds {
+    (every branch in @branches() { Scope { ..self, branch }.value(term) returns _ })
+      and if extra is some(more) { @value(more) returns _ }
+  }
+
+  // It goes by one term for each branch, worked out for that branch, and then just the extra one.
+  claim every terms: List<Value> {
+    if terms.size == @branches().size + (if extra is none { 0 } else { 1 })
+        and (every at, branch in @branches() {
+          Scope { ..self, branch }.value(term) returns found and terms[at] == found
+        })
+        and (if extra is some(more) {
+          @value(more) returns last and terms[terms.size - 1] == last
+        }) {
+      if succeeds {
+        is_gathered(result, gathering, terms)
+      } else {
+        not can_gather(gathering, terms)
+      }
+    }
+  }
+
+  var terms = @branches().map(branch => Scope { ..self, branch }.value(term))
+  if extra is some(more) { terms.push(@value(more)) }
+  combine(gathering, terms)
 }
 
 fn Scope.lookup(self, listing: Catalog, condition: Expr) -> Number {
@@ -195,18 +228,76 @@ fn apply_builtin(builtin: Builtin, arguments: [Number]) -> Number {
   }
 }
 
-fn gather(gathering: Gathering, terms: [Value]) -> Value {
+// Every term is of the right type, so none is passed over, and there's an answer that's in range.
+spec fn can_gather(gathering: Gathering, terms: [Value]) -> Bool {
   match gathering {
-    :sum => :number(number.total(terms.map(term => as_number(term))))
-    :highest => :number(highest(terms.map(term => as_number(term))))
-    :lowest => :number(lowest(terms.map(term => as_number(term))))
+    :sum => (every term in terms { term is :number(_) }) and every n in 0..=terms.size {
+      -number.max_units <= terms[..n].sum(term => units_of(term)) <= number.max_units
+    }
+    :highest | :lowest => terms.size > 0 and every term in terms { term is :number(_) }
+    :count | :any | :all => every term in terms { term is :truth(_) }
+  }
+}
+
+spec fn is_gathered(answer: Value, gathering: Gathering, terms: [Value]) -> Bool {
+  can_gather(gathering, terms) and match gathering {
+    :sum => answer is :number(total) and total.units == terms.sum(term => units_of(term))
+    :highest => terms.has(answer) and every term in terms { units_of(term) <= units_of(answer) }
+    :lowest => terms.has(answer) and every term in terms { units_of(term) >= units_of(answer) }
+    :count => answer is :number(count)
+      and count.units == number.one * terms.count(term => term is :truth(true))
+    :any => answer is :truth(truth) and truth == any term in terms { term is :truth(true) }
+    :all => answer is :truth(truth) and truth == every term in terms { term is :truth(true) }
+  }
+}
+
+pub spec fn units_of(value: Value) -> Int {
+  if value is :number(it) { it.units } else { 0 }
+}
+
+fn combine(gathering: Gathering, terms: [Value]) -> Value {
+  claim if succeeds {
+    is_gathered(result, gathering, terms)
+  } else {
+    not can_gather(gathering, terms)
+  }
+
+  match gathering {
+    :sum => :number(number.total(as_numbers(terms)))
+    :highest => :number(highest(as_numbers(terms)))
+    :lowest => :number(lowest(as_numbers(terms)))
     :count => :number(number.whole(count_yes(terms)))
     :any => :truth(count_yes(terms) > 0)
     :all => :truth(count_yes(terms) == terms.size)
   }
 }
 
-fn count_yes(terms: [Value]) -> Int { terms.map(term => as_truth(term)).count(truth => truth) }
+fn as_numbers(terms: [Value]) -> List<Number> {
+  claim succeeds == every term in terms { term is :number(_) }
+  claim if succeeds {
+    result.size == terms.size and every at, term in terms { term == :number(result[at]) }
+  }
+
+  claim if succeeds {
+    every n in 0..=terms.size {
+      result[..n].sum(it => it.units) == terms[..n].sum(term => units_of(term))
+    }
+  }
+
+  terms.map(term => as_number(term))
+}
+
+fn count_yes(terms: [Value]) -> Int {
+  claim succeeds == every term in terms { term is :truth(_) }
+  claim if succeeds { result == terms.count(term => term is :truth(true)) }
+
+  var count = 0
+  for term in terms {
+    if as_truth(term) { count += 1 }
+  }
+
+  count
+}
 
 fn highest(numbers: [Number]) -> Number {
   numbers.max_by(it => it.units)

@@ -5,7 +5,7 @@
 // laid at exactly its least cover doesn't fail that check by a hair.
 import decimal
 
-const one: i128 = 1_000_000_000_000_000_000
+pub const one: i128 = 1_000_000_000_000_000_000
 const billion: i128 = 1_000_000_000
 pub const max_units: i128 = one * 1_000_000_000_000_000
 

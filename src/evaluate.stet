@@ -25,6 +25,11 @@ pub data Scope {
 }
 
 pub fn Scope.outcome(self, expr: Expr) -> Outcome {
+  claim match result {
+    :known(known) => @value(expr) == known
+    :unknown(fault) => @value(expr) fails cause and cause == fault
+  }
+
   :known(@value(expr)) catch fault { :unknown(fault) }
 }
 
@@ -35,6 +40,21 @@ pub fn Scope.value(self, expr: Expr) -> Value fails Fault {
     } else {
       @gather(gathering, term, extra) fails _
     }
+  }
+
+  claim if expr is :lookup(name, condition) {
+    if succeeds {
+      result == :number(@lookup(@catalog(name), condition))
+    } else {
+      @lookup(@catalog(name), condition) fails _
+    }
+  }
+
+  claim if expr is :candidate(column) {
+    succeeds
+      and @candidate is some(row)
+      and row.cells.get(column.position) is some(cell)
+      and result == cell
   }
 
   match expr {
@@ -140,6 +160,28 @@ fn Scope.gather(self, gathering: Gathering, term: Expr, extra: Expr?) -> Value {
 }
 
 fn Scope.lookup(self, listing: Catalog, condition: Expr) -> Number {
+  // The size is that of a row at which the condition is yes, and at every smaller one it's no.
+  claim if succeeds {
+    (any row in listing.rows {
+      row.size == result
+        and Scope { ..self, candidate: row }.outcome(condition) is :known(:truth(true))
+    })
+      and every row in listing.rows {
+        if row.size.units < result.units {
+          Scope { ..self, candidate: row }.outcome(condition) is :known(:truth(false))
+        }
+      }
+  }
+
+  // If the condition is yes or no at every row, it fails just when they're all no.
+  claim if every row in listing.rows {
+    Scope { ..self, candidate: row }.outcome(condition) is :known(:truth(_))
+  } {
+    fails == every row in listing.rows {
+      Scope { ..self, candidate: row }.outcome(condition) is :known(:truth(false))
+    }
+  }
+
   pick_size(listing, listing.rows.map(row => Scope { ..self, candidate: row }.outcome(condition)))
 }
 
@@ -159,6 +201,17 @@ fn pick_size(listing: Catalog, outcomes: [Outcome]) -> Number {
   // If every size can be judged, it only fails when none qualifies.
   claim if every outcome in outcomes { outcome is :known(:truth(_)) } {
     fails == every outcome in outcomes { outcome is :known(:truth(false)) }
+  }
+
+  // A size that qualifies is only held back by one that's no larger, and can't be judged.
+  claim if fails {
+    every at, row in listing.rows {
+      if outcomes[at] is :known(:truth(true)) {
+        any other, smaller in listing.rows {
+          smaller.size.units <= row.size.units and outcomes[other] is not :known(:truth(_))
+        }
+      }
+    }
   }
 
   at = listing.smallest(outcomes.map(outcome => not rules_out(outcome)))

@@ -1,10 +1,17 @@
 // A formula as a tree, and how to write it out again.
 import ./value { Value }
 
-pub data Formula {
-  expr: Expr,
-  reads: List<Reference>,  // each attribute that it names, whichever way its `if`s go
-  line: Int,
+pub type Formula {
+  pub readonly expr: Expr,
+  pub readonly reads: List<Reference>,
+  pub readonly line: Int,
+}
+  claim every reference: Reference { @reads.has(reference) == @expr.names(reference) }
+
+pub fn Formula.new(take expr: Expr, line: Int) -> Formula {
+  var reads = List<Reference>()
+  expr.list_reads(edit reads)
+  Formula { expr, reads, line }
 }
 
 pub data Reference { place: Place, name: Text }
@@ -65,8 +72,51 @@ pub type Builtin = min | max | abs | sqrt | round | floor | ceil
 // The ways to combine one term from each branch above.
 pub type Gathering = sum | count | highest | lowest | any | all
 
+// Whether the attribute stands anywhere in the formula, whichever way its `if`s go.
+pub spec fn Expr.names(self, reference: Reference) -> Bool {
+  match self {
+    :attribute(named) => named == reference
+    :literal(_, _) | :fact(_, _) | :setting(_) | :parameter(_, _) | :candidate(_) => false
+    :group(inner) | :negative(inner) | :opposite(inner) | :lookup(_, inner) | :listed(_, inner) =>
+      inner.names(reference)
+    :chain(first, links) => first.names(reference)
+      or any link in links { link.operand.names(reference) }
+    :choice(condition, chosen, otherwise) =>
+      condition.names(reference) or chosen.names(reference) or otherwise.names(reference)
+    :builtin(_, arguments) | :call(_, arguments) => any argument in arguments {
+      argument.names(reference)
+    }
+    :gather(_, term, extra) =>
+      term.names(reference) or (extra is some(more) and more.names(reference))
+  }
+}
+
+fn Expr.list_reads(self, edit reads: List<Reference>) {
+  claim every reference: Reference {
+    reads.has(reference) == ((old reads).has(reference) or @names(reference))
+  }
+
+  if self is :attribute(reference) { reads.push_unique(reference) }
+  parts = @parts()
+  spec before = reads
+  for at, part in parts {
+    invariant every reference: Reference {
+      reads.has(reference)
+        == (before.has(reference) or any done in 0..at { parts[done].names(reference) })
+    }
+
+    part.list_reads(edit reads)
+  }
+}
+
 // The formulas that stand directly inside this one.
 pub fn Expr.parts(self) -> List<read Expr> {
+  claim every reference: Reference {
+    @names(reference)
+      == ((self is :attribute(named) and named == reference)
+        or any part in result { part.names(reference) })
+  }
+
   match self {
     :literal(_, _)
       | :attribute(_)

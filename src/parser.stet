@@ -25,7 +25,6 @@ type Parser {
   input: Statement,
   library: read Library,
   parameters: [Text]?,  // none unless this is a `let`
-  reads: List<Reference> = [],
   gathered: Gathered = :outside,
   searched: Text? = none,  // the catalog, while reading a lookup's condition
 }
@@ -39,7 +38,7 @@ pub fn parse(take input: Statement, library: Library, parameters: [Text]? = none
   }
 
   parser.input.need_end()
-  Formula { expr, reads: parser.reads, line }
+  Formula.new(expr, line)
 }
 
 fn Parser.expression(edit self) -> Expr { @bound_by(:either) }
@@ -140,9 +139,7 @@ fn Parser.reference(edit self, place: Place, name: Str) -> Expr {
   }
 
   if Fact.from_name(name) is some(fact) { return :fact(place, fact) }
-  reference = Reference { place, name }
-  @reads.push_unique(reference)
-  :attribute(reference)
+  :attribute(Reference { place, name })
 }
 
 fn Parser.call(edit self, name: Str) -> Expr {

@@ -24,7 +24,27 @@ pub data Scope {
   arguments: [Value] = [],      // those of the `let` that is being worked out
 }
 
+pub spec fn is_computed(field: Field, outcomes: [Outcome?], cell: Int) -> Bool {
+  cell < field.cell_count() and outcomes.get(cell) is some(some(_))
+}
+
+// Whether all that the formula names has been computed. Each function here that recurses claims
+// that this is enough: it then reads no cell too early.
+pub spec fn Scope.is_ready(self, expr: Expr) -> Bool {
+  (if @branch is some(branch) { @field.is_at(@pipe, :above, branch) })
+    and every reference: Reference {
+      if expr.names(reference) { @can_read(reference) }
+    }
+}
+
+spec fn Scope.can_read(self, reference: Reference) -> Bool {
+  every cell: Cell {
+    if @field.refers_to(@pipe, reference, cell) { is_computed(@field, @outcomes, cell) }
+  }
+}
+
 pub fn Scope.outcome(self, expr: Expr) -> Outcome {
+  claim before recall(outcomes, cell) { is_computed(@field, outcomes, cell) or not @is_ready(expr) }
   claim match result {
     :known(known) => @value(expr) == known
     :unknown(fault) => @value(expr) fails cause and cause == fault
@@ -34,6 +54,7 @@ pub fn Scope.outcome(self, expr: Expr) -> Outcome {
 }
 
 pub fn Scope.value(self, expr: Expr) -> Value fails Fault {
+  claim before recall(outcomes, cell) { is_computed(@field, outcomes, cell) or not @is_ready(expr) }
   claim if expr is :gather(gathering, term, extra) {
     if succeeds {
       result == @gather(gathering, term, extra)
@@ -75,7 +96,7 @@ pub fn Scope.value(self, expr: Expr) -> Value fails Fault {
     :setting(name) => @setting(name)
     :call(name, arguments) => {
       values = arguments.map(it => @value(it))
-      Scope { ..self, arguments: values }.value(@field.rules.library.definition(name).body)
+      Scope { ..self, arguments: values }.value(@field.rules.library.definition(name).body.expr)
     }
     :parameter(_, position) => @arguments[position]
     :gather(gathering, term, extra) => @gather(gathering, term, extra)
@@ -88,8 +109,18 @@ pub fn Scope.value(self, expr: Expr) -> Value fails Fault {
   }
 }
 
-pub fn Scope.number(self, expr: Expr) -> Number { as_number(@value(expr)) }
-pub fn Scope.truth(self, expr: Expr) -> Bool { as_truth(@value(expr)) }
+pub fn Scope.number(self, expr: Expr) -> Number {
+  claim before recall(outcomes, cell) { is_computed(@field, outcomes, cell) or not @is_ready(expr) }
+
+  as_number(@value(expr))
+}
+
+pub fn Scope.truth(self, expr: Expr) -> Bool {
+  claim before recall(outcomes, cell) { is_computed(@field, outcomes, cell) or not @is_ready(expr) }
+
+  as_truth(@value(expr))
+}
+
 pub fn Scope.branches(self) -> [Size] { @field.plan.tree.above[@pipe] }
 pub fn Scope.catalog(self, name: Str) -> read Catalog { @field.rules.library.catalog(name) }
 
@@ -107,7 +138,16 @@ fn Scope.attribute(self, reference: Reference) -> Value {
   cell = @field.find_cell(pipe, reference.name) else fail Fault.problem(
     "{@field.pipe_name(pipe)} is of the kind {@field.kind(pipe).name}, which has no {reference.name}"
   )
-  match @outcomes[cell] else panic("a cell is computed before those that read it") {
+  recall(@outcomes, cell)
+}
+
+// This is the only place where a formula reads a cell.
+fn recall(outcomes: [Outcome?], cell: Cell) -> Value {
+  // A figure that couldn't be worked out is never read as one that could.
+  claim succeeds == (outcomes.get(cell) is some(some(:known(_))))
+  claim if succeeds { outcomes[cell] is some(:known(known)) and result == known }
+
+  match outcomes[cell] else panic("a cell is computed before those that read it") {
     :known(known) => known
     :unknown(:problem(_)) => fail Fault.blocked(cell)
     :unknown(:blocked(cause)) => fail Fault.blocked(cause)
@@ -131,6 +171,11 @@ fn Scope.fact(self, pipe: Size, fact: Fact) -> Value {
 }
 
 fn Scope.gather(self, gathering: Gathering, term: Expr, extra: Expr?) -> Value {
+  claim before recall(outcomes, cell) {
+    is_computed(@field, outcomes, cell)
+      or not (@is_ready(term) and if extra is some(more) { @is_ready(more) })
+  }
+
   // No branch is passed over because its term has no answer.
   claim if succeeds {
     (every branch in @branches() { Scope { ..self, branch }.value(term) returns _ })
@@ -160,6 +205,10 @@ fn Scope.gather(self, gathering: Gathering, term: Expr, extra: Expr?) -> Value {
 }
 
 fn Scope.lookup(self, listing: Catalog, condition: Expr) -> Number {
+  claim before recall(outcomes, cell) {
+    is_computed(@field, outcomes, cell) or not @is_ready(condition)
+  }
+
   // The size is that of a row at which the condition is yes, and at every smaller one it's no.
   claim if succeeds {
     (any row in listing.rows {
@@ -233,6 +282,11 @@ fn Scope.listed(self, column: CatalogColumn, size: Number) -> Value {
 
 // `and` and `or` stop as soon as their answer is settled, so the left side can guard the right.
 fn Scope.chain(self, first: Expr, links: [Link]) -> Value {
+  claim before recall(outcomes, cell) {
+    is_computed(@field, outcomes, cell)
+      or not (@is_ready(first) and every link in links { @is_ready(link.operand) })
+  }
+
   var so_far = @value(first)
   for link in links {
     if link.operator == :either and as_truth(so_far) { return so_far }

@@ -1,7 +1,7 @@
 // What a rules file defines outside of its kinds, for any formula to use.
 import ./catalog { Catalog }
 import ./effort { Effort }
-import ./formula { Expr }
+import ./formula { Formula }
 
 pub data Library {
   catalogs: Map<Text, Catalog> = Map(),
@@ -12,9 +12,9 @@ pub data Library {
 // circular.
 pub data Definition {
   parameter_count: Size,
-  body: Expr,
+  body: Formula,
   effort: Effort?,  // none for a setting, which is only worked out once
-}
+} where body.reads.is_empty()
 
 pub fn Library.has(self, name: Str) -> Bool { @catalogs.has(name) or @definitions.has(name) }
 

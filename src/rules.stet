@@ -91,13 +91,15 @@ fn add_definition(edit known: Library, take statement: Statement) {
   }
 
   statement.need("=")
-  line = statement.first_line()
-  body = parser.parse(statement, known, parameters).expr
+  body = parser.parse(statement, known, parameters)
   per_call: Effort? = if parameters.is_empty() {
     none
   } else {
-    effort.of(body, known) catch excess {
-      fail Mistake { line, message: "{name} {excess.message}, with the functions that it calls" }
+    effort.of(body.expr, known) catch excess {
+      fail Mistake {
+        line: body.line,
+        message: "{name} {excess.message}, with the functions that it calls",
+      }
     }
   }
 

@@ -14,6 +14,7 @@ pub fn work_out<T: Owned>(needs: Graph, compute: fn(Size, [T?]) -> T) -> List<T?
   }
 
   claim if fails { fill never called }
+  claim if fails circle { is_circle(circle.cells, needs) }
 
   order = find_order(needs)
   var results: List<T?> = List.filled_by(needs.node_count, _ => none)
@@ -58,6 +59,8 @@ fn find_order(needs: Graph) -> List<u32> {
       every needed in needs.successors(cell) { result[..at].has(needed) }
     }
   }
+
+  claim if fails circle { is_circle(circle.cells, needs) }
 
   order = needs.reverse_toposort() catch cycle { fail shortest_circle(needs, cycle) }
 

@@ -1,5 +1,5 @@
 // A field with every attribute of every pipe worked out.
-import ./evaluate { Outcome, Scope, Settings }
+import ./evaluate { Outcome, Scope, Settings, is_computed }
 import ./field { Cell, Field }
 import ./schedule
 
@@ -7,6 +7,17 @@ pub type Sheet { pub readonly field: read Field, settings: Settings, outcomes: L
 
 // Fails with a `schedule.Circle` if the formulas have no order.
 pub fn Sheet.new(field: Field) -> Sheet {
+  // No formula reads a cell before it's computed, and no cell is computed twice.
+  claim before evaluate.recall(outcomes, cell) { is_computed(field, outcomes, cell) }
+  claim before compute(_, _, cell, outcomes) { not is_computed(field, outcomes, cell) }
+
+  // In a circle, each cell's own formula names the next, and the last one's names the first.
+  claim if fails circle {
+    circle.cells.size > 0 and every at, cell in circle.cells {
+      field.depends_on(cell, circle.cells[(at + 1) % circle.cells.size])
+    }
+  }
+
   settings = work_out_settings(field)
   outcomes =
     schedule.work_out<Outcome>(field.needs(), (cell, done) => compute(field, settings, cell, done))
@@ -15,10 +26,12 @@ pub fn Sheet.new(field: Field) -> Sheet {
 
 // A setting only uses those above it, and reads nothing of a pipe, so any pipe will do for it.
 fn work_out_settings(field: Field) -> Settings {
+  claim before evaluate.recall(outcomes, cell) { is_computed(field, outcomes, cell) }
+
   var settings: Settings = Map()
   for name, definition in field.rules.library.definitions {
     if definition.parameter_count > 0 { continue }
-    outcome = Scope { field, settings, outcomes: [], pipe: 0 }.outcome(definition.body)
+    outcome = Scope { field, settings, outcomes: [], pipe: 0 }.outcome(definition.body.expr)
     settings[name] = outcome
   }
 
@@ -26,6 +39,12 @@ fn work_out_settings(field: Field) -> Settings {
 }
 
 fn compute(field: Field, settings: Settings, cell: Cell, outcomes: [Outcome?]) -> Outcome {
+  claim before evaluate.recall(source, wanted) {
+    is_computed(field, source, wanted) or any other: Cell {
+      field.depends_on(cell, other) and not is_computed(field, outcomes, other)
+    }
+  }
+
   if field.given(cell) is some(given) { return :known(given) }
   formula = field.formula(cell) else panic("a plan gives each input that has no formula")
   Scope { field, settings, outcomes, pipe: field.owner(cell) }.outcome(formula.expr)

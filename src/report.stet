@@ -1,10 +1,11 @@
 // The reports on a whole field, and on one figure.
 import unicode
+import ./bill { Bill }
 import ./checks { Check }
 import ./evaluate { Fault }
 import ./field { Cell }
 import ./formula { Formula }
-import ./materials { Bill }
+import ./materials
 import ./rules { Column }
 import ./sheet { Sheet }
 import ./workings { Reach }

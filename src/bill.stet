@@ -1,0 +1,106 @@
+// Adds up what each pipe needs into a list of materials.
+import ./evaluate { Fault }
+import ./formula { Formula }
+import ./number { Number, Units }
+
+// What one pipe needs of one material.
+pub type Amount = nothing | counted(Label, Number) | omitted(Omission)
+
+// `figures` are the numbers in the text, so that 75 mm can be listed before 100 mm.
+pub data Label { text: Text, unit: Text, figures: List<Units> }
+
+// A material of one pipe that couldn't be counted, and the formula that stopped it.
+pub data Omission { pipe: Size, title: Text, formula: Formula, fault: Fault }
+
+// An amount, with its pipe and its material's title and unit. Only the proofs keep these.
+pub data Entry { pipe: Size, material: (Text, Text), amount: Amount }
+
+pub type Bill {
+  pub readonly lines: List<Line>,
+  pub readonly omissions: List<Omission>,  // If there are any, the lines may be short.
+  pub readonly entries: ProofOnly<List<Entry>>,
+}
+  claim @omissions == omitted(@entries)
+  // Whatever was counted has one line, and nothing else has any.
+  claim every item: (Text, Text) {
+    @lines.count(line => (line.label, line.unit) == item) == min(counted(@entries, item).size, 1)
+  }
+  claim every line in @lines {
+    is_total(line.quantity, counted(@entries, (line.label, line.unit)))
+  }
+
+// The quantity is none if it's too large to add up.
+pub data Line { label: Text, unit: Text, quantity: Number? }
+
+pub spec fn omitted(entries: [Entry]) -> [Omission] {
+  entries.flat_map(entry => if entry.amount is :omitted(omission) { [omission] } else { [] })
+}
+
+// The quantities that have this label and unit.
+pub spec fn counted(entries: [Entry], item: (Text, Text)) -> [Number] {
+  entries.flat_map(
+    entry => if entry.amount is :counted(label, quantity) and (label.text, label.unit) == item {
+      [quantity]
+    } else {
+      []
+    }
+  )
+}
+
+pub spec fn is_total(sum: Number?, quantities: [Number]) -> Bool {
+  if sum is some(known) { return known.units == quantities.sum(it => it.units) }
+  any n in 0..=quantities.size {
+    not -number.max_units <= quantities[..n].sum(it => it.units) <= number.max_units
+  }
+}
+
+// A bill that is still being added to.
+pub type Tally {
+  piles: Map<(Text, Text), Pile>,
+  omissions: List<Omission>,
+  pub readonly entries: ProofOnly<List<Entry>>,
+}
+  claim @omissions == omitted(@entries)
+  claim every item: (Text, Text) { @piles.has(item) == (counted(@entries, item).size > 0) }
+  claim every item, pile in @piles { pile.quantities == counted(@entries, item) }
+
+data Pile { rank: Size, figures: List<Units>, quantities: List<Number> = [] }
+
+pub fn Tally.new() -> Tally {
+  Tally { piles: Map(), omissions: [], entries: proof_only([]) }
+}
+
+// Lines are listed in the order of their materials' `titles`.
+pub fn Tally.add(edit self, entry: Entry, titles: [Text]) {
+  claim @entries == old @entries + [entry]
+
+  match entry.amount {
+    :nothing => {}
+    :omitted(omission) => @omissions.push(omission)
+    :counted(label, quantity) => {
+      edit pile = @piles.get_or_insert_by((label.text, label.unit), () => Pile {
+        rank: titles.find(entry.material.0) else panic("the rules have this material"),
+        figures: label.figures,
+      })
+
+      pile.quantities.push(quantity)
+    }
+  }
+
+  @entries = proof_only(@entries + [entry])
+}
+
+pub fn Tally.bill(take self) -> Bill {
+  claim result.entries == @entries
+
+  in_order = @piles.entry_list().sorted_by(it => (it.value.rank, it.value.figures, it.key))
+  lines = in_order.map(it => Line { label: it.key.0, unit: it.key.1, quantity: total(it.value) })
+  Bill { lines, omissions: @omissions, entries: @entries }
+}
+
+fn total(pile: Pile) -> Number? {
+  claim is_total(result, pile.quantities)
+
+  sum = number.total(pile.quantities) catch number.Undefined(_) { return none }
+  sum
+}

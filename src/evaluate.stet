@@ -112,6 +112,12 @@ pub fn Scope.value(self, expr: Expr) -> Value fails Fault {
 pub fn Scope.number(self, expr: Expr) -> Number {
   claim before recall(outcomes, cell) { is_computed(@field, outcomes, cell) or not @is_ready(expr) }
 
+  claim if succeeds {
+    @value(expr) == :number(result)
+  } else if @value(expr) returns other {
+    other is not :number(_)
+  }
+
   as_number(@value(expr))
 }
 

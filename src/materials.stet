@@ -4,10 +4,65 @@ import ./rules { Material }
 import ./sheet { Sheet }
 
 pub fn add_up(sheet: Sheet) -> Bill {
+  // The bill is made from one entry for each material of each pipe, and no others.
+  claim every pipe: Size {
+    every key: (Text, Text) {
+      count_of(result.entries, pipe, key) == if has_material(sheet, pipe, key) { 1 } else { 0 }
+    }
+  }
+
+  // Each entry has that pipe's own amount of that material.
+  claim every entry in result.entries {
+    sheet.field.kind(entry.pipe).materials.get(entry.material) is some(material)
+      and identical(entry.amount, measure(sheet, entry.pipe, material))
+  }
+
   titles = sheet.field.rules.kinds.flat_map(kind => kind.materials.map((_, it) => it.title))
   var tally = Tally.new()
   for pipe in 0..sheet.field.pipe_count() {
-    for key, material in sheet.field.kind(pipe).materials {
+    invariant every other: Size {
+      every key: (Text, Text) {
+        count_of(tally.entries, other, key)
+          == if other < pipe and has_material(sheet, other, key) { 1 } else { 0 }
+      }
+    }
+
+    invariant every entry in tally.entries {
+      has_material(sheet, entry.pipe, entry.material)
+        and measure(
+          sheet,
+          entry.pipe,
+          sheet.field.kind(entry.pipe).materials[entry.material],
+        ) returns _
+        and entry.amount
+          == measure(sheet, entry.pipe, sheet.field.kind(entry.pipe).materials[entry.material])
+    }
+
+    materials = sheet.field.kind(pipe).materials
+    for key, material in materials {
+      invariant every other: Size {
+        every done: (Text, Text) {
+          count_of(tally.entries, other, done)
+            == if (other < pipe or (other == pipe and not _rest.has(done)))
+                and has_material(sheet, other, done) {
+                  1
+                } else {
+                  0
+                }
+        }
+      }
+
+      invariant every entry in tally.entries {
+        has_material(sheet, entry.pipe, entry.material)
+          and measure(
+            sheet,
+            entry.pipe,
+            sheet.field.kind(entry.pipe).materials[entry.material],
+          ) returns _
+          and entry.amount
+            == measure(sheet, entry.pipe, sheet.field.kind(entry.pipe).materials[entry.material])
+      }
+
       tally.add(Entry { pipe, material: key, amount: measure(sheet, pipe, material) }, titles)
     }
   }
@@ -15,8 +70,30 @@ pub fn add_up(sheet: Sheet) -> Bill {
   tally.bill()
 }
 
+spec fn count_of(entries: [Entry], pipe: Int, key: (Text, Text)) -> Int {
+  entries.count(entry => entry.pipe == pipe and entry.material == key)
+}
+
+spec fn has_material(sheet: Sheet, pipe: Size, key: (Text, Text)) -> Bool {
+  pipe < sheet.field.pipe_count() and sheet.field.kind(pipe).materials.has(key)
+}
+
 // If the pipe needs none of the material, its label isn't worked out.
 fn measure(sheet: Sheet, pipe: Size, material: Material) -> Amount {
+  claim match result {
+    :nothing => sheet.scope(pipe).number(material.quantity.expr).is_zero()
+    :counted(label, quantity) => quantity == sheet.scope(pipe).number(material.quantity.expr)
+      and label.unit == material.unit
+      and every piece in material.label {
+        if piece is :formula(part) { sheet.scope(pipe).value(part.expr) succeeds }
+      }
+    :omitted(omission) => omission.pipe == pipe
+      and omission.title == material.title
+      and (sheet.scope(pipe).number(material.quantity.expr) fails _ or any piece in material.label {
+        piece is :formula(part) and sheet.scope(pipe).value(part.expr) fails _
+      })
+  }
+
   scope = sheet.scope(pipe)
   quantity = scope.number(material.quantity.expr) catch fault {
     return :omitted(Omission { pipe, title: material.title, formula: material.quantity, fault })

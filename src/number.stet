@@ -53,7 +53,13 @@ fn Number.billionths(self) -> i128 { @units.div_round(billion, :half_up) else ne
 
 pub fn Number.is_below(self, other: Number) -> Bool { @billionths() < other.billionths() }
 pub fn Number.is_same(self, other: Number) -> Bool { @billionths() == other.billionths() }
-pub fn Number.is_zero(self) -> Bool { @billionths() == 0 }
+
+pub fn Number.is_zero(self) -> Bool {
+  claim result == (-500_000_000 < @units < 500_000_000)
+
+  @billionths() == 0
+}
+
 pub fn Number.is_negative(self) -> Bool { @billionths() < 0 }
 
 pub fn Number.negated(self) -> Number { Number { units: -@units } }

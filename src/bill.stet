@@ -32,6 +32,10 @@ pub type Bill {
 // The quantity is none if it's too large to add up.
 pub data Line { label: Text, unit: Text, quantity: Number? }
 
+pub spec fn Bill.is_complete(self) -> Bool {
+  @omissions.size == 0 and every line in @lines { line.quantity is not none }
+}
+
 pub spec fn omitted(entries: [Entry]) -> [Omission] {
   entries.flat_map(entry => if entry.amount is :omitted(omission) { [omission] } else { [] })
 }

@@ -8,6 +8,13 @@ pub type Verdict = passed | failed | undecided(Fault)
 pub data Check { pipe: Size, title: Str, formula: read Formula, verdict: Verdict }
 
 pub fn at_pipe(sheet: Sheet, pipe: Size) -> List<Check> {
+  claim result.size == sheet.field.kind(pipe).checks.size
+  claim every at, check in sheet.field.kind(pipe).checks.entry_list() {
+    result[at].pipe == pipe
+      and result[at].title == check.key
+      and result[at].verdict == judge(sheet.scope(pipe).outcome(check.value.expr))
+  }
+
   var made = List<Check>()
   for title, formula in sheet.field.kind(pipe).checks {
     verdict = judge(sheet.scope(pipe).outcome(formula.expr))

@@ -77,6 +77,8 @@ fn stop(exit: Exit, message: Str) -> u8 {
 }
 
 fn main() -> u8 {
+  claim every report.write returned written { written.is_sound or result != 0 }
+
   options = cli.read<Options>("drains") catch e { return cli.report(e) }
   output = run(options.command) catch refusal { return stop(:refused, refusal.message) }
   io.with_stdout(add => add(output.text)) catch e {

@@ -22,9 +22,29 @@ type Findings {
 }
 
 pub fn write(sheet: Sheet) -> Report {
+  // A report is never sound while a figure is unknown, a check hasn't passed or the bill is short.
+  claim if result.is_sound {
+    every cell in 0..sheet.field.cell_count() { sheet.outcome(cell) is :known(_) }
+  }
+
+  claim if result.is_sound {
+    every pipe in 0..sheet.field.pipe_count() {
+      every made in checks.at_pipe(sheet, pipe) { made.verdict is :passed }
+    }
+  }
+
+  claim if result.is_sound { materials.add_up(sheet).is_complete() }
+
   var findings = Findings { problems: list_problems(sheet) }
   for pipe in 0..sheet.field.pipe_count() {
-    for made in checks.at_pipe(sheet, pipe) { findings.add_check(sheet, made) }
+    invariant if findings.is_empty() {
+      every done in 0..pipe {
+        checks.at_pipe(sheet, done) returns _
+          and every made in checks.at_pipe(sheet, done) { made.verdict is :passed }
+      }
+    }
+
+    findings.add_checks(sheet, checks.at_pipe(sheet, pipe))
   }
 
   bill = materials.add_up(sheet)
@@ -40,7 +60,8 @@ pub fn write(sheet: Sheet) -> Report {
   ]
   Report {
     text: sections.filter(text => not text.is_empty()).join("\n"),
-    is_sound: findings.failed.is_empty() and findings.problems.is_empty(),
+    is_sound: findings.is_empty()
+      and every cell in 0..sheet.field.cell_count() { sheet.outcome(cell) is :known(_) },
   }
 }
 
@@ -63,7 +84,20 @@ fn section(title: Str, body: Str) -> Text {
   if body.is_empty() { "" } else { "{title}\n{body}" }
 }
 
+fn Findings.is_empty(self) -> Bool {
+  @failed.is_empty() and @problems.is_empty() and @held_up.is_empty()
+}
+
+fn Findings.add_checks(edit self, sheet: Sheet, all_made: [Check]) {
+  claim @is_empty()
+    == ((old self).is_empty() and every made in all_made { made.verdict is :passed })
+
+  for made in all_made { @add_check(sheet, made) }
+}
+
 fn Findings.add_check(edit self, sheet: Sheet, made: Check) {
+  claim @is_empty() == ((old self).is_empty() and made.verdict is :passed)
+
   match made.verdict {
     :passed => @passed_count += 1
     :failed => {
@@ -78,6 +112,8 @@ fn Findings.add_check(edit self, sheet: Sheet, made: Check) {
 }
 
 fn Findings.add_bill(edit self, sheet: Sheet, bill: Bill) {
+  claim @is_empty() == ((old self).is_empty() and bill.is_complete())
+
   for it in bill.omissions {
     @add_fault(sheet, it.pipe, "material \"{it.title}\"", it.formula, it.fault)
   }
@@ -133,6 +169,11 @@ fn pipe_table(sheet: Sheet) -> Text {
 }
 
 fn table_entry(sheet: Sheet, pipe: Size, column: Column) -> Text {
+  claim if sheet.field.find_cell(pipe, column.name) is some(found)
+      and sheet.outcome(found) is :unknown(_) {
+    result == "?"
+  }
+
   cell = sheet.field.find_cell(pipe, column.name) else return "-"
   :known(known) = sheet.outcome(cell) else return "?"
   match known {
@@ -146,6 +187,8 @@ fn table_entry(sheet: Sheet, pipe: Size, column: Column) -> Text {
 }
 
 fn materials_table(bill: Bill) -> Text {
+  claim if bill.omissions.size > 0 { result.starts_with("MATERIALS (INCOMPLETE") }
+
   rows: List<List<Text>> = bill.lines.map(line => {
     [line.label, line.quantity.map(it => it.brief()) else "?", line.unit]
   })

@@ -4,7 +4,7 @@ import ./catalog { Catalog, Row }
 import ./field { Cell, Field }
 import ./formula { Builtin, CatalogColumn, Expr, Fact, Gathering, Link, Operator, Place, Reference }
 import ./number { Number }
-import ./totals { figure, sum_above }
+import ./totals { adds_share, adds_up, sum_above }
 import ./value { Value }
 
 pub type Outcome = known(Value) | unknown(Fault)
@@ -44,37 +44,9 @@ spec fn Scope.can_read(self, reference: Reference) -> Bool {
   }
 }
 
-// What the parts of a plain total, such as `own + sum(above.area)`, have to come to.
-pub spec fn Scope.adds_up(self, expr: Expr, answer: Value) -> Bool {
-  match expr {
-    :attribute(Reference { place: :here, name }) =>
-      answer is not :number(_) or figure(@field, @outcomes, @pipe, name) == units_of(answer)
-    :attribute(Reference { place: :above, name }) => answer is not :number(_)
-      or (@branch is some(branch) and figure(@field, @outcomes, branch, name) == units_of(answer))
-    :gather(:sum, :attribute(Reference { place: :above, name }), none) =>
-      sum_above(@field, @outcomes, @pipe, name) == units_of(answer)
-    :chain(first, links) => @adds_share(first, links, answer)
-    else => true
-  }
-}
-
-pub spec fn Scope.adds_share(self, first: Expr, links: [Link], answer: Value) -> Bool {
-  if first is :attribute(Reference { place: :here, name: share })
-      and links is [
-        Link {
-          operator: :plus,
-          operand: :gather(:sum, :attribute(Reference { place: :above, name: total }), none),
-        },
-      ] {
-    figure(@field, @outcomes, @pipe, share) is some(own)
-      and sum_above(@field, @outcomes, @pipe, total) is some(received)
-      and units_of(answer) == own + received
-      and answer is :number(_)
-  }
-}
-
 pub fn Scope.outcome(self, expr: Expr) -> Outcome {
   claim before recall(outcomes, cell) { is_computed(@field, outcomes, cell) or not @is_ready(expr) }
+  claim if result is :known(known) { adds_up(self, expr, known) }
   claim match result {
     :known(known) => @value(expr) == known
     :unknown(fault) => @value(expr) fails cause and cause == fault
@@ -108,7 +80,7 @@ pub fn Scope.value(self, expr: Expr) -> Value fails Fault {
       and result == cell
   }
 
-  claim if succeeds { @adds_up(expr, result) }
+  claim if succeeds { adds_up(self, expr, result) }
 
   match expr {
     :literal(literal, _) => literal
@@ -332,11 +304,15 @@ fn Scope.chain(self, first: Expr, links: [Link]) -> Value {
       or not (@is_ready(first) and every link in links { @is_ready(link.operand) })
   }
 
-  claim if succeeds { @adds_share(first, links, result) }
+  claim if succeeds { adds_share(self, first, links, result) }
 
   var so_far = @value(first)
   for at, link in links {
-    invariant if at == 0 { @adds_up(first, so_far) } else { @adds_share(first, links, so_far) }
+    invariant if at == 0 {
+      adds_up(self, first, so_far)
+    } else {
+      adds_share(self, first, links, so_far)
+    }
 
     if link.operator == :either and as_truth(so_far) { return so_far }
     if link.operator == :both and not as_truth(so_far) { return so_far }

@@ -13,6 +13,15 @@ pub fn work_out<T: Owned>(needs: Graph, compute: fn(Size, [T?]) -> T) -> List<T?
     result.size == needs.node_count and every cell in result { cell is not none }
   }
 
+  // Each result is what `compute` gave for that cell, from results that have been kept since.
+  claim if succeeds {
+    every cell in 0..result.size {
+      any done: List<T?> {
+        grows_into(done, result) and identical(result[cell], result_of(cell, done, compute))
+      }
+    }
+  }
+
   claim if fails { fill never called }
   claim if fails circle { is_circle(circle.cells, needs) }
 
@@ -23,10 +32,21 @@ pub fn work_out<T: Owned>(needs: Graph, compute: fn(Size, [T?]) -> T) -> List<T?
       (results[other] is not none) == order[..at].has(u32(other))
     }
 
+    invariant every other in 0..results.size {
+      results[other] is none or any done: List<T?> {
+        grows_into(done, results) and identical(results[other], result_of(other, done, compute))
+      }
+    }
+
     fill(edit results, cell, needs, compute)
   }
 
   results
+}
+
+pub spec fn grows_into<T: Exact>(earlier: [T?], later: [T?]) -> Bool {
+  earlier.size == later.size
+    and every cell, result in earlier { result is none or identical(result, later[cell]) }
 }
 
 // This is the only call of `compute`, so these conditions hold for every cell that's computed.
@@ -44,7 +64,15 @@ fn fill<T: Owned>(edit results: List<T?>, cell: Size, needs: Graph, compute: fn(
     (results[other] is not none) == (other == cell or (old results)[other] is not none)
   }
 
-  results[cell] = compute(cell, results)
+  claim grows_into(old results, results)
+  claim identical(results[cell], result_of(cell, old results, compute))
+
+  results[cell] = result_of(cell, results, compute)
+}
+
+// Its result is optional so that a claim can say that the call did return.
+pub fn result_of<T: Owned>(cell: Size, done: [T?], compute: fn(Size, [T?]) -> T) -> T? {
+  compute(cell, done)
 }
 
 fn find_order(needs: Graph) -> List<u32> {

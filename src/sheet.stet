@@ -2,8 +2,47 @@
 import ./evaluate { Outcome, Scope, Settings, is_computed }
 import ./field { Cell, Field }
 import ./schedule
+import ./totals
 
 pub type Sheet { pub readonly field: read Field, settings: Settings, outcomes: List<Outcome?> }
+  claim @outcomes.size == @field.cell_count()
+  claim every cell, outcome in @outcomes {
+    outcome is some(computed) and follows(@field, @settings, @outcomes, cell, computed)
+  }
+
+// If the cell's formula is a plain total, its outcome agrees with the other cells.
+spec fn follows(
+  field: Field,
+  settings: Settings,
+  outcomes: [Outcome?],
+  cell: Cell,
+  outcome: Outcome,
+) -> Bool {
+  if cell < field.cell_count()
+      and outcome is :known(known)
+      and field.formula(cell) is some(formula) {
+    totals.adds_up(
+      Scope { field, settings, outcomes, pipe: field.owner(cell) },
+      formula.expr,
+      known,
+    )
+  }
+}
+
+proof fn still_follows(
+  field: Field,
+  settings: Settings,
+  earlier: [Outcome?],
+  later: [Outcome?],
+  cell: Cell,
+  outcome: Outcome,
+) {
+  about follows(field, settings, earlier, cell, outcome), schedule.grows_into(earlier, later)
+  claim if schedule.grows_into(earlier, later)
+      and follows(field, settings, earlier, cell, outcome) {
+    follows(field, settings, later, cell, outcome)
+  }
+}
 
 // Fails with a `schedule.Circle` if the formulas have no order.
 pub fn Sheet.new(field: Field) -> Sheet {
@@ -45,9 +84,15 @@ fn compute(field: Field, settings: Settings, cell: Cell, outcomes: [Outcome?]) -
     }
   }
 
+  claim follows(field, settings, outcomes, cell, result)
+
   if field.given(cell) is some(given) { return :known(given) }
   formula = field.formula(cell) else panic("a plan gives each input that has no formula")
   Scope { field, settings, outcomes, pipe: field.owner(cell) }.outcome(formula.expr)
+}
+
+pub spec fn Sheet.figure(self, pipe: Int, name: Str) -> Int? {
+  totals.figure(@field, @outcomes, pipe, name)
 }
 
 pub fn Sheet.outcome(self, cell: Cell) -> read Outcome {

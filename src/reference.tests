@@ -1,0 +1,267 @@
+// Compares reports with a slow version of the whole language, which shares no code with the
+// program.
+import decimal
+import ./report
+import ./samples { field_of }
+import ./schedule { Circle }
+import ./sheet { Sheet }
+import ./worlds { Term, World, names }
+
+const one: i128 = 1_000_000_000_000_000_000
+
+type Figure = number(i128) | text(Text) | truth(Bool)
+type Trouble = own | from(pipe: Int, name: Text)
+type Answer = known(Figure) | unknown(Trouble)
+type Answers = Map<(Int, Text), Answer>
+
+fn number_of(units: i128?) -> Figure fails Trouble {
+  if units is some(it) and it.abs() <= one * 10.pow(15) { :number(it) } else { fail Trouble.own }
+}
+
+// A world's numerals have two places at most.
+fn numeral(text: Str) -> Figure {
+  hundredths = text.to_float().map(it => (it * 100.0).round().to_int_clamped(-999, 999))
+  :number(one / 100 * (hundredths else panic("{text} is a numeral")))
+}
+
+fn Figure.units(self) -> i128 {
+  if self is :number(units) { units } else { fail Trouble.own }
+}
+
+fn Figure.is_yes(self) -> Bool {
+  if self is :truth(truth) { truth } else { fail Trouble.own }
+}
+
+fn nearest(units: i128, step: i128) -> i128 {
+  if units < 0 { -nearest(-units, step) } else { (units + step / 2) / step }
+}
+
+const billion: i128 = 1_000_000_000
+fn billionths(units: i128) -> i128 { nearest(units, billion) }
+
+fn Figure.printed(self) -> Text {
+  match self {
+    :number(units) => decimal.text(billionths(units), 9)
+    :text(text) => text
+    :truth(truth) => if truth { "yes" } else { "no" }
+  }
+}
+
+fn operate(operator: Str, left: Figure, right: Figure) -> Figure fails Trouble {
+  if operator is "==" | "!=" and (left, right) is (:text(_), :text(_)) | (:truth(_), :truth(_)) {
+    return :truth((left == right) == (operator == "=="))
+  }
+
+  (a, b) = (left.units(), right.units())
+  gap = billionths(a) - billionths(b)
+  match operator {
+    "+" => number_of(a + b)
+    "-" => number_of(a - b)
+    "*" => number_of(a.mul_div(b, one, :half_even))
+    "/" => number_of(if billionths(b) == 0 { none } else { a.mul_div(one, b, :half_even) })
+    "min" | "lowest" => :number(min(a, b))
+    "max" | "highest" => :number(max(a, b))
+    "mix" => operate("-", left, operate("*", right, numeral("1.5")))
+    "<" => :truth(gap < 0)
+    "<=" => :truth(gap <= 0)
+    ">" => :truth(gap > 0)
+    ">=" => :truth(gap >= 0)
+    else => :truth((gap == 0) == (operator == "=="))
+  }
+}
+
+data View {
+  world: read World,
+  answers: read Answers,
+  pipe: Int,
+  branch: Int? = none,
+  flow: Int = 0,
+}
+
+fn branches_of(world: World, pipe: Int) -> List<Int> {
+  List
+    .filled_by(world.pipes.size, other => Int(other))
+    .filter(other => world.pipes[other].into == pipe)
+}
+
+fn View.figure(self, term: Term) -> Figure fails Trouble {
+  match term {
+    :word("yes") => :truth(true)
+    :word("rate") => numeral("1.5")
+    :word("broken") => fail Trouble.own
+    :word("pe.flow") => :number(one * @flow)
+    :word(word) => if word.starts_with(`"`) { :text(word.replace(`"`, "")) } else { numeral(word) }
+    :read("above.", name) => @read(@branch else panic("it's in a gathering"), name)
+    :read("below.", name) => @read(@world.pipes[@pipe].into else fail Trouble.own, name)
+    :read(_, name) => @read(@pipe, name)
+    :binary("and", left, right) => :truth(@figure(left).is_yes() and @figure(right).is_yes())
+    :binary("or", left, right) => :truth(@figure(left).is_yes() or @figure(right).is_yes())
+    :binary(name, left, right) if name is "min" | "max" =>
+      operate(name, :number(@figure(left).units()), @figure(right))
+    :binary(operator, left, right) => operate(operator, @figure(left), @figure(right))
+    :unary("not", inner) => :truth(not @figure(inner).is_yes())
+    :unary(name, inner) => @apply(name, @figure(inner).units())
+    :choice(condition, yes, no) => @figure(if @figure(condition).is_yes() { yes } else { no })
+    :gather(name, each_term, extra) => @gather(name, each_term, extra)
+    :lookup(condition) => {
+      for (size, flow) in @world.sizes.sorted() {
+        if View { ..self, flow }.figure(condition).is_yes() { return :number(one * size) }
+      }
+
+      fail Trouble.own
+    }
+  }
+}
+
+fn View.read(self, pipe: Int, name: Str) -> Figure {
+  match name {
+    "kind" => :text("K{@world.pipes[pipe].kind}")
+    "branches" => :number(one * branches_of(@world, pipe).size)
+    "at_outlet" => :truth(@world.pipes[pipe].into is none)
+    else => match @answers.get((pipe, name)) else fail Trouble.own {
+      :known(figure) => figure
+      :unknown(:own) => fail Trouble.from(pipe, name)
+      :unknown(further) => fail further
+    }
+  }
+}
+
+fn View.apply(self, name: Str, units: i128) -> Figure {
+  seen = billionths(units)
+  toward_zero = seen / billion
+  match name {
+    "-" => :number(-units)
+    "abs" => :number(units.abs())
+    "round" => :number(one * nearest(seen, billion))
+    "floor" => :number(one * if seen % billion < 0 { toward_zero - 1 } else { toward_zero })
+    "ceil" => :number(one * if seen % billion > 0 { toward_zero + 1 } else { toward_zero })
+    "fit" =>
+      number_of(@world.sizes.filter(row => billion * row.1 >= seen).map(row => one * row.0).min())
+    else =>
+      number_of(@world.sizes.first_where(row => billion * row.0 == seen).map(row => one * row.1))
+  }
+}
+
+fn View.gather(self, name: Str, term: Term, extra: Term?) -> Figure {
+  var figures = branches_of(@world, @pipe).map(branch => View { ..self, branch }.figure(term))
+  if extra is some(more) { figures.push(@figure(more)) }
+  if name is "count" | "any" | "all" {
+    truths = figures.map(figure => figure.is_yes())
+    if name == "count" { return :number(one * truths.count(truth => truth)) }
+    return :truth(if name == "any" { truths.has(true) } else { not truths.has(false) })
+  }
+
+  var so_far = if name == "sum" { numeral("0") } else { figures.first() else fail Trouble.own }
+  for figure in figures {
+    so_far = operate(if name == "sum" { "+" } else { name }, so_far, figure)
+  }
+
+  so_far
+}
+
+// Lists the cells that a cell's formula names, going by the words of its text.
+fn needs(world: World, cell: (Int, Text)) -> List<(Int, Text)> {
+  pipe = world.pipes[cell.0]
+  if pipe.given.has(cell.1) { return [] }
+  text = world.whole_kind(pipe.kind).attributes[cell.1].text()
+  var found = List<(Int, Text)>()
+  for word in text.split_in(punctuation) {
+    if word.strip_prefix("above.") is some(name) {
+      for branch in branches_of(world, cell.0) { found.push((branch, name)) }
+    } else if word.strip_prefix("below.") is some(name) {
+      if pipe.into is some(into) { found.push((into, name)) }
+    } else {
+      found.push((cell.0, word))
+    }
+  }
+
+  found
+}
+
+const punctuation = ascii_set(" ,()[]")
+
+// Keeps working out any cell that waits for no other. Returns none if that leaves some undone.
+fn solve(world: World) -> Answers? {
+  var waiting = Map<(Int, Text), List<(Int, Text)>>(), answers: Answers = Map()
+  for index, pipe in world.pipes {
+    for name in world.whole_kind(pipe.kind).attributes.keys() + ["own"] {
+      waiting[(index, name)] = needs(world, (index, name))
+    }
+  }
+
+  while waiting.keys().first_where(cell => not waiting[cell].any(other => waiting.has(other)))
+      is some((index, name)) {
+    pipe = world.pipes[index]
+    term = if pipe.given.get(name) is some(given) {
+      Term.word(given)
+    } else {
+      world.whole_kind(pipe.kind).attributes[name]
+    }
+
+    answer = Answer.known(View { world, answers, pipe: index }.figure(term)) catch trouble {
+      :unknown(trouble)
+    }
+
+    answers[(index, name)] = answer
+    _ = waiting.swap_remove((index, name))
+  }
+
+  if waiting.is_empty() { answers } else { none }
+}
+
+fn table_rows(world: World, answers: Answers) -> List<Text> {
+  var rows: List<Text> = ["PIPES", "pipe kind into {names.join(" ")}"]
+  for index, pipe in world.pipes {
+    entries: List<Text> = names.map(name => match answers.get((index, name)) {
+      some(:known(figure)) => figure.printed()
+      some(:unknown(_)) => "?"
+      none => "-"
+    })
+
+    rows.push(
+      "P{index} K{pipe.kind} {pipe.into.map(into => "P{into}") else "(outlet)"} {entries.join(" ")}"
+    )
+  }
+
+  rows
+}
+
+// Returns a report's lines, apart from its workings, with single spaces between their words.
+fn outline(text: Str) -> List<Text> {
+  text.lines()
+    .filter(line => not line.is_empty() and not line.starts_with(" "))
+    .map(line => line.words().list().join(" "))
+}
+
+// Returns the report, or "circle".
+fn compare(world: World) -> Text {
+  laid = field_of(world.rules_text(), world.plan_text())
+  worked = Sheet.new(laid) catch Circle { cells } {
+    path = cells.map(cell => (Int(laid.owner(cell)), laid.attribute(cell).name))
+    for at, cell in path { expect needs(world, cell).has(path[(at + 1) % path.size]) }
+    return "circle"
+  }
+
+  answers = solve(world) else panic("a circle was missed")
+  written = report.write(worked)
+  rows = table_rows(world, answers)
+  expect outline(written.text).first_items(rows.size) == rows
+  written.text
+}
+
+test "a made-up field has the slow version's report, or a real circle" (seed: u64) {
+  _ = compare(World.new(seed))
+}
+
+// This would notice if the worlds became too broken, or too tame, to show anything.
+test "the made-up fields between them have every kind of ending" {
+  reports = List.filled_by(200, seed => compare(World.new(u64(seed))))
+  expect 10 <= reports.count(text => text == "circle") <= 100
+  expect reports.count(text => text != "circle" and not text.contains("?")) >= 10
+  for cause in [
+    "no size of pe", "divides by zero", "which has no spare", "isn't a number", "no branch above",
+    "no pipe below", "doesn't list",
+  ] {
+    expect reports.any(text => text.contains(cause))
+  }
+}

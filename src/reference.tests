@@ -5,7 +5,7 @@ import ./report
 import ./samples { field_of }
 import ./schedule { Circle }
 import ./sheet { Sheet }
-import ./worlds { Term, World, names }
+import ./worlds { Material, Term, World, names }
 
 const one: i128 = 1_000_000_000_000_000_000
 
@@ -210,7 +210,7 @@ fn solve(world: World) -> Answers? {
 }
 
 fn table_rows(world: World, answers: Answers) -> List<Text> {
-  var rows: List<Text> = ["PIPES", "pipe kind into {names.join(" ")}"]
+  var rows: List<Text> = ["pipe kind into {names.join(" ")}"]
   for index, pipe in world.pipes {
     entries: List<Text> = names.map(name => match answers.get((index, name)) {
       some(:known(figure)) => figure.printed()
@@ -226,11 +226,117 @@ fn table_rows(world: World, answers: Answers) -> List<Text> {
   rows
 }
 
-// Returns a report's lines, apart from its workings, with single spaces between their words.
-fn outline(text: Str) -> List<Text> {
-  text.lines()
-    .filter(line => not line.is_empty() and not line.starts_with(" "))
-    .map(line => line.words().list().join(" "))
+// The lines of each section that follows the table.
+data Findings {
+  totals: Map<(Text, Text), i128> = Map(),
+  omitted: Int = 0,
+  passed: Int = 0,
+  undecided: Int = 0,
+  failed: List<Text> = [],
+  problems: List<Text> = [],
+  left_open: List<Text> = [],
+}
+
+fn Findings.note(edit self, subject: Str, trouble: Trouble) {
+  match trouble {
+    :own => @problems.push(subject)
+    :from(pipe, name) => @left_open.push("{subject}: depends on P{pipe}.{name}")
+  }
+}
+
+fn Findings.check(edit self, view: View, title: Str, term: Term) {
+  is_passed = view.figure(term).is_yes() catch trouble {
+    @undecided += 1
+    return @note("P{view.pipe}, check \"{title}\"", trouble)
+  }
+
+  if is_passed { @passed += 1 } else { @failed.push("P{view.pipe}: {title}") }
+}
+
+fn Findings.measure(edit self, view: View, material: Material, term: Term) {
+  quantity = view.figure(term).units()
+  if billionths(quantity) == 0 { return }
+  size = if material.sized_by is some(name) {
+    "{view.read(view.pipe, name).printed().without_trailing_zeros()} "
+  } else {
+    ""
+  }
+
+  @totals.get_or_insert(("{size}tile", material.unit), 0) += quantity
+}
+
+fn findings_of(world: World, answers: Answers) -> Findings {
+  var found = Findings {}
+  for (pipe, name), answer in answers {
+    if answer is :unknown(:own) { found.problems.push("P{pipe}.{name}") }
+  }
+
+  for index, pipe in world.pipes {
+    (view, kind) = (View { world, answers, pipe: index }, world.whole_kind(pipe.kind))
+    for title, term in kind.checks { found.check(view, title, term) }
+    for material, term in kind.materials {
+      found.measure(view, material, term) catch trouble {
+        found.omitted += 1
+        found.note("P{index}, material \"{material.title()}\"", trouble)
+      }
+    }
+  }
+
+  found
+}
+
+// Three places, or enough for three digits.
+fn briefly(units: i128) -> Text {
+  places = (12 - "{billionths(units).abs()}".size).clamp(3, 9)
+  decimal.text(nearest(billionths(units), 10.pow(9 - places)), places).without_trailing_zeros()
+}
+
+const problems_heading = "COULDN'T BE WORKED OUT"
+
+fn Findings.sections(self) -> Map<Text, List<Text>> {
+  warning = if @omitted == 0 {
+    ""
+  } else {
+    " (INCOMPLETE: {@omitted.with_noun("entry", "entries")} couldn't be counted)"
+  }
+
+  var sections = Map<Text, List<Text>>()
+  sections["MATERIALS{warning}"] =
+    @totals.map((item, units) => "{item.0} {briefly(units)} {item.1}").sorted()
+  sections["FAILED CHECKS"] = @failed.sorted()
+  sections[problems_heading] = @problems.sorted()
+  sections["LEFT OPEN"] = @left_open.sorted()
+  sections.retain((heading, lines) => not lines.is_empty() or heading.contains("INCOMPLETE"))
+  sections
+}
+
+fn Findings.summary(self, pipe_count: Int) -> Text {
+  var text =
+    "{pipe_count.with_noun("pipe", "pipes")}. Checks: {@passed} passed, {@failed.size} failed"
+  if @undecided > 0 { text.add(", {@undecided} undecided") }
+  if @problems.size > 0 {
+    text.add(". {@problems.size.with_noun("figure", "figures")} couldn't be worked out")
+  }
+
+  "\n{text}.\n"
+}
+
+// Returns the lines under each heading, sorted and singly spaced, without workings or reasons.
+fn outline(text: Str) -> Map<Text, List<Text>> {
+  var sections = Map<Text, List<Text>>(), heading = ""
+  for line in text.lines() {
+    if line.is_empty() or line.starts_with(" ") { continue }
+    if line.cut(' ').0 is "PIPES" | "MATERIALS" | "FAILED" | "COULDN'T" | "LEFT" {
+      heading = line
+      sections[heading] = []
+    } else {
+      kept = if heading == problems_heading { line.cut(':').0 } else { line }
+      sections[heading].push(kept.words().list().join(" "))
+      sections[heading].sort()
+    }
+  }
+
+  sections
 }
 
 // Returns the report, or "circle".
@@ -244,8 +350,13 @@ fn compare(world: World) -> Text {
 
   answers = solve(world) else panic("a circle was missed")
   written = report.write(worked)
-  rows = table_rows(world, answers)
-  expect outline(written.text).first_items(rows.size) == rows
+  found = findings_of(world, answers)
+  var sections = found.sections()
+  sections["PIPES"] = table_rows(world, answers).sorted()
+  summary = found.summary(world.pipes.size)
+  expect written.text.ends_with(summary)
+  expect outline(written.text.trim_suffix(summary)) == sections
+  expect written.is_sound == (found.failed.is_empty() and found.problems.is_empty())
   written.text
 }
 
@@ -258,10 +369,11 @@ test "the made-up fields between them have every kind of ending" {
   reports = List.filled_by(200, seed => compare(World.new(u64(seed))))
   expect 10 <= reports.count(text => text == "circle") <= 100
   expect reports.count(text => text != "circle" and not text.contains("?")) >= 10
-  for cause in [
+  for words in [
     "no size of pe", "divides by zero", "which has no spare", "isn't a number", "no branch above",
-    "no pipe below", "doesn't list",
+    "no pipe below", "doesn't list", "FAILED CHECKS", "LEFT OPEN", "INCOMPLETE", "MATERIALS\n",
+    " 0 failed.\n",
   ] {
-    expect reports.any(text => text.contains(cause))
+    expect reports.any(text => text.contains(words))
   }
 }

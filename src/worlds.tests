@@ -10,7 +10,20 @@ pub type Term =
   | gather(Text, Term, Term?)
   | lookup(Term)
 
-pub data Kind { parent: Int?, attributes: Map<Text, Term> = Map() }
+pub data Kind {
+  parent: Int?,
+  attributes: Map<Text, Term> = Map(),
+  checks: Map<Text, Term> = Map(),
+  materials: Map<Material, Term> = Map(),
+}
+
+// Its label is "tile", after the figure of an attribute if it's `sized_by` one.
+pub data Material { sized_by: Text?, unit: Text }
+
+pub fn Material.title(self) -> Text {
+  if @sized_by is some(name) { "\{{name}} tile" } else { "tile" }
+}
+
 pub data Pipe { kind: Int, into: Int?, given: Map<Text, Text> }
 
 // Kinds are called K0, K1…, and pipes P0, P1…. `sizes` has each size and its flow.
@@ -143,6 +156,17 @@ fn make_kind(edit rng: Rng, index: Int) -> Kind {
       Spot { rank, side: pick(edit rng, ["above.", "below."]) }.number(edit rng)
   }
 
+  last = Spot { rank: names.size, side: "none", depth: 1 }
+  for _ in 0..rng.below(3) {
+    kind.checks[pick(edit rng, ["deep", "wide"])] = last.truth(edit rng)
+  }
+
+  for _ in 0..rng.below(3) {
+    sized_by: Text? = if one_in(edit rng, 3) { none } else { pick(edit rng, ["own", "b"]) }
+    kind.materials[Material { sized_by, unit: pick(edit rng, ["m", "rolls"]) }] =
+      last.number(edit rng)
+  }
+
   kind
 }
 
@@ -176,6 +200,8 @@ pub fn World.whole_kind(self, index: Int) -> Kind {
   own = @kinds[index]
   var whole = @whole_kind(own.parent else return own)
   for name, term in own.attributes { whole.attributes[name] = term }
+  for title, term in own.checks { whole.checks[title] = term }
+  for material, term in own.materials { whole.materials[material] = term }
   whole
 }
 
@@ -211,6 +237,10 @@ pub fn World.rules_text(self) -> Text {
     text.add("\nkind K{index}")
     text.add(if kind.parent is some(parent) { " like K{parent}" } else { "\n  input own" })
     for name, term in kind.attributes { text.add("\n  input {name} = {term.text()}") }
+    for title, term in kind.checks { text.add("\n  check \"{title}\": {term.text()}") }
+    for material, term in kind.materials {
+      text.add("\n  material \"{material.title()}\" in {material.unit} = {term.text()}")
+    }
   }
 
   text

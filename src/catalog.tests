@@ -20,4 +20,6 @@ test "mistakes" {
   expect refusal("  size\n  1 2") == "3: expected the end of the line, but found `2`"
   expect refusal("  size\n  \"big\"") == "3: the first column is the size, so it's a number"
   expect refusal("  size\n  100\n  100.0") == "4: the size 100 is listed twice"
+  expect refusal("  size\n  100\n  100.0000000001") == "4: the size 100 is listed twice"
+  expect refusal("  size\n  9999999999999999") == "3: 9999999999999999 is too large"
 }

@@ -91,6 +91,17 @@ test "a circle within one pipe counts, even on the side of an `if` that isn't ta
   })
 }
 
+test "a circle stops `explain` too, unless a value in the plan breaks it" with scenarios {
+  circular = "kind tile\n  input own\n  input x = y\n  y = x + own"
+  with_files(circular, "pipe,kind,into,own,x\nA,tile,,1,", () => {
+    stopped = run_command("explain rules plan A own")
+    expect stopped.exit_code == 2 and stopped.stdout == "" and stopped.stderr.contains("a circle")
+
+    scenarios.write_file("plan", "pipe,kind,into,own,x\nA,tile,,1,5")
+    expect run_command("explain rules plan A y").stdout.starts_with("A.y = 6\n")
+  })
+}
+
 test "one figure can be explained" with scenarios {
   with_files(gathering, () => {
     expect run_command("explain rules plan B area") == CommandResult {

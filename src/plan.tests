@@ -50,6 +50,12 @@ test "no cell is guessed at or ignored" {
   expect refusal("pipe,kind,into,grade,grade") == "1: there are two columns called grade"
 }
 
+test "capitals count in a name" {
+  expect row_refusal("A,main,,1,\na,main,A,1,") == "accepted"
+  expect row_refusal("A,main,,1,\nB,main,a,1,") == "3: B drains into a, which isn't in the plan"
+  expect row_refusal("A,Main,,1,") == "2: the rules have no kind called Main"
+}
+
 test "other mistakes" {
   expect refusal("pipe,kind") == "1: the heading has no column called into"
   expect row_refusal(",main,,1,") == "2: this pipe has no name"

@@ -33,6 +33,10 @@ test "arithmetic and logic" {
   expect alone("(no and 1 / 0 > 1) or yes or below.at_outlet") == "yes"
 }
 
+test "a formula may be 160 brackets deep" {
+  expect alone("{"(1 + ".repeat(160)}1{")".repeat(160)}") == "161"
+}
+
 test "totals gather toward the outlet, and depths pass back up" {
   expect across("own + sum(above.x)") == "1 31 2 11 4"
   expect across("if at_outlet then 100 else below.x - own") == "91 100 90 92 96"
@@ -130,6 +134,10 @@ test "a larger size that can't be judged doesn't spoil a smaller one that qualif
 test "a catalog's other columns are read by size" {
   expect with_tile("pe[if at_outlet then 125 else min(own, 2) * 100].flow")
     == "2 (pe doesn't list the size 125) 9 9 9"
+}
+
+test "a catalog can say that a size isn't stocked" {
+  expect alone("smallest pe where pe.stocked\ncatalog pe\n  size stocked\n  1 no\n  2 yes") == "2"
 }
 
 test "a lookup agrees with trying the sizes in turn" (flows: Map<u8, u8>, needed: u8) {

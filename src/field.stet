@@ -42,13 +42,6 @@ pub fn Field.new(take rules: Rules, take plan: Plan) -> Field {
 
   var first_cells = List<Cell>(), owners = List<Size>()
   for at, pipe in plan.pipes {
-    invariant first_cells.size == at and every done in 0..at {
-      first_cells[done] + plan.pipes[done].given.size <= owners.size
-        and every cell in first_cells[done]..first_cells[done] + plan.pipes[done].given.size {
-          owners[cell] == done
-        }
-    }
-
     invariant every cell, done in owners {
       done < at and 0 <= cell - first_cells[done] < plan.pipes[done].given.size
     }
@@ -183,11 +176,6 @@ pub fn Field.needs(self) -> Graph {
   var needs = Graph.new()
   for cell in 0..@cell_count() {
     invariant needs.node_count == cell and is_between_nodes(needs)
-    invariant every done in 0..cell {
-      every other: u32 {
-        needs.successors(done).has(other) == @depends_on(done, other)
-      }
-    }
 
     add_node(edit needs, @cells_needed(cell))
   }

@@ -8,6 +8,8 @@
 - Is a formula circular if the circle goes through the side of an `if` that isn't taken? Here it
   is, so that a survey figure can't decide whether the formulas have an order.
 - May two pipes discharge side by side at the outlet? Here exactly one does.
+- It sets no limit on how much a `let` function may do. Here one is refused, even if nothing calls
+  it, beyond the limits in README.md, since it could otherwise crash the program or never finish.
 
 ## Rules that must always hold
 1. Each attribute of each pipe is computed at most once, and only after all that its formula reads.
@@ -32,7 +34,7 @@
 - A catalog can't list a size twice, so a lookup has no ties.
 - A number that rounds to 0 at 9 places counts as zero, so it can't be divided by. Halves round away
   from zero.
-- A setting is worked out once. One that has no answer is a fault of each formula that comes to use it.
+- A setting that has no answer is a fault of each formula that comes to use it, and of no other.
 - A formula may nest about 160 brackets deep.
 - Tables give 3 decimal places unless `show` says otherwise, and more if it takes more to give 3
   digits. Workings give 9. With no `show`, the table has every attribute.

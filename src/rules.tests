@@ -82,3 +82,8 @@ test "a function that would take too long or go too deep is refused" {
   expect refusal(functions(100, "{"-".repeat(99)}@(n)"))
     == "101: f100 is nested more than 10,000 deep, with the functions that it calls"
 }
+
+test "a check after a comment isn't lost to a stray line break" {
+  expect refusal("kind a\n  x = 1  # deep\r  check \"cover\": no\n")
+    == "2: there's a line break here that isn't LF or CR LF"
+}

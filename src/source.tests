@@ -24,3 +24,29 @@ test "a quoted word isn't taken for a keyword" {
   var statement = blocks("\"if\" x")[0].joined()
   expect statement.need("if") fails Mistake { message: "expected `if`, but found \"if\"", .. }
 }
+
+// All that Unicode says ends a line.
+table Ending          | text: Str {
+  lf                  | "\n"
+  cr_lf               | "\r\n"
+  cr                  | "\r"
+  vertical_tab        | "\u{b}"
+  form_feed           | "\u{c}"
+  next_line           | "\u{85}"
+  line_separator      | "\u{2028}"
+  paragraph_separator | "\u{2029}"
+}
+
+test "every line is read, or else the file is refused" (lines: List<(Bool, Ending)>) {
+  var text = ""
+  for (has_comment, ending) in lines {
+    text.add("word{if has_comment { " # why" } else { "" }}{ending.text}")
+  }
+
+  found = blocks(text) catch _ {
+    expect lines.any(line => line.1 is not :lf | :cr_lf)
+    return
+  }
+
+  expect found.size == lines.size and found.all(block => spelled(block.joined()) == "word")
+}

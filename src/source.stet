@@ -24,6 +24,10 @@ const symbols: List<Text> = [
 pub fn blocks(text: Str) -> List<Block> {
   var found = List<Block>()
   for index, written in text.trim_prefix("\u{feff}").lines() {
+    if written.trim_end().chars.any(c => breaks_line(c)) {
+      fail Mistake { line: index + 1, message: "there's a line break here that isn't LF or CR LF" }
+    }
+
     tokens = Tokens.of(tokenize(written, index + 1)) else continue
     line = Line { indent: written.bytes.skip(0, blanks), tokens }
     if line.indent == 0 {
@@ -36,6 +40,11 @@ pub fn blocks(text: Str) -> List<Block> {
   }
 
   found
+}
+
+// An editor may start a new line at one of these, where a comment would run on.
+fn breaks_line(c: Char) -> Bool {
+  c is '\r' | '\u{b}' | '\u{c}' | '\u{85}' | '\u{2028}' | '\u{2029}'
 }
 
 // Reads a piece of a line by itself. Returns none if it's blank.

@@ -65,3 +65,8 @@ test "other mistakes" {
   expect row_refusal("\"A\nB\",main,,1,") == "2: there's a control character under pipe"
   expect row_refusal("\"A,main,,1,") == "2: a quote isn't closed"
 }
+
+test "ditto marks in the remarks don't swallow a pipe" {
+  expect refusal("pipe,kind,into,length,#\nA,main,,1,wet\nB,main,A,1,\"\nC,main,A,1,\"\n")
+    == "3: a quote that opens here takes in another pipe's row"
+}

@@ -66,6 +66,7 @@ fn for_each_row(text: Str, rules: Rules, handle: fn(Row) fails Mistake) {
   if not reader.next() { return }
   columns: List<Text> = reader.row.map(name => Text(name.trim()))
   check_columns(columns, rules, reader.line)
+  kind_column = columns.find("kind") else panic("the heading was checked")
 
   while reader.next() {
     var row = Row { cells: Map(), line: reader.line }
@@ -74,6 +75,10 @@ fn for_each_row(text: Str, rules: Rules, handle: fn(Row) fails Mistake) {
       fail row.mistake(
         "this row has {reader.row.size.with_noun("cell", "cells")}, but the heading has {columns.size}"
       )
+    }
+
+    if hides_a_pipe(reader.row, kind_column, rules) {
+      fail row.mistake("a quote that opens here takes in another pipe's row")
     }
 
     for at, column in columns {
@@ -92,6 +97,21 @@ fn for_each_row(text: Str, rules: Rules, handle: fn(Row) fails Mistake) {
 }
 
 fn is_remark(column: Str) -> Bool { column.starts_with("#") }
+
+// Two stray quote marks, such as ditto marks, make one remark of all the lines between them. A
+// pipe's line gives itself away by having a kind in the right column.
+fn hides_a_pipe(cells: [Text], kind_column: Size, rules: Rules) -> Bool {
+  if not cells.any(cell => cell.has('\n')) { return false }
+
+  var without_own_kind = copy cells
+  without_own_kind[kind_column] = ""
+  without_own_kind.join(",")
+    .lines()
+    .any(
+      line => line.split(',').get(kind_column) is some(name)
+        and rules.find_kind(name.trim()) is not none
+    )
+}
 
 // An unknown column is refused, since a misspelled one would silently leave a default in force.
 fn check_columns(columns: [Text], rules: Rules, line: Int) {

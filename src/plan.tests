@@ -101,3 +101,10 @@ test "a plan has every pipe that was typed, or is refused" (remarks: List<Remark
 
   expect plan.pipes.size == 1 + remarks.size
 }
+
+test "a no-break space doesn't make another soil or another pipe" {
+  plan = read("pipe,kind,into,length,soil\nA,lateral,,1,clay\u{a0}", rules.read(kinds))
+  expect given(plan.pipes[0]) == `1 - "clay" -`
+  expect row_refusal("A,main,,1,\nB,main,A,1,\nB\u{a0},main,A,1,") == "4: B is already on line 3"
+  expect refusal("pipe,kind,into,length\u{a0}\nA,main,\u{a0},1\n\u{a0}") == "accepted"
+}

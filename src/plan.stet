@@ -1,5 +1,6 @@
 // The field plan: a CSV file with a row for each pipe.
 import csv
+import unicode
 import ./mistake { Mistake }
 import ./number
 import ./rules { Attribute, Rules }
@@ -64,13 +65,13 @@ fn Row.mistake(self, take message: Text) -> Mistake { Mistake { line: @line, mes
 fn for_each_row(text: Str, rules: Rules, handle: fn(Row) fails Mistake) {
   var reader = csv.reader(text, ',')
   if not reader.next() { return }
-  columns: List<Text> = reader.row.map(name => Text(name.trim()))
+  columns: List<Text> = reader.row.map(name => Text(unicode.trim(name)))
   check_columns(columns, rules, reader.line)
   kind_column = columns.find("kind") else panic("the heading was checked")
 
   while reader.next() {
     var row = Row { cells: Map(), line: reader.line }
-    if reader.row.all(cell => cell.is_blank()) { continue }
+    if reader.row.all(cell => unicode.trim(cell).is_empty()) { continue }
     if reader.row.size != columns.size {
       fail row.mistake(
         "this row has {reader.row.size.with_noun("cell", "cells")}, but the heading has {columns.size}"
@@ -82,7 +83,7 @@ fn for_each_row(text: Str, rules: Rules, handle: fn(Row) fails Mistake) {
     }
 
     for at, column in columns {
-      cell = reader.row[at].trim()
+      cell = unicode.trim(reader.row[at])
       if cell.is_empty() or is_remark(column) { continue }
       if column.is_empty() { fail row.mistake("column {at + 1} has no heading") }
       if source.has_control_character(cell) {
@@ -109,7 +110,7 @@ fn hides_a_pipe(cells: [Text], kind_column: Size, rules: Rules) -> Bool {
     .lines()
     .any(
       line => line.split(',').get(kind_column) is some(name)
-        and rules.find_kind(name.trim()) is not none
+        and rules.find_kind(unicode.trim(name)) is not none
     )
 }
 

@@ -23,3 +23,9 @@ test "mistakes" {
   expect refusal("  size\n  100\n  100.0000000001") == "4: the size 100 is listed twice"
   expect refusal("  size\n  9999999999999999") == "3: 9999999999999999 is too large"
 }
+
+test "a slip of the finger isn't read as other figures" {
+  expect refusal("  size flow bore\n  100 1.4.102") == "3: expected a space, but found `.102`"
+  expect refusal("  size flow\n  100-150") == "3: expected a space, but found `-`"
+  expect refusal("  size flow\n  100 - 1.4") == "3: a `-` by itself isn't a value for flow"
+}

@@ -29,3 +29,22 @@ test "a slip of the finger isn't read as other figures" {
   expect refusal("  size flow\n  100-150") == "3: expected a space, but found `-`"
   expect refusal("  size flow\n  100 - 1.4") == "3: a `-` by itself isn't a value for flow"
 }
+
+test "a row's cells are just the words that a reader sees" {
+  for row in every_row(6) {
+    words = row.words().list()
+    figures = words.filter_map(word => number.read(word)).map(figure => Value.number(figure))
+    is_readable = words.size == 2 and figures.size == 2
+    tile = listed("  size flow\n  {row}") catch _ {
+      expect not is_readable
+      continue
+    }
+
+    expect is_readable and tile.rows[0].cells == figures
+  }
+}
+
+fn every_row(length: Int) -> List<Text> {
+  if length == 0 { return [""] }
+  every_row(length - 1).flat_map(start => ["1", ".", "-", " "].map(key => "{start}{key}"))
+}

@@ -47,11 +47,17 @@ fn Catalog.add_row(edit self, take line: Statement) {
   @rows.push(Row { size, cells })
 }
 
+// Only spaces set cells apart, so they matter here as they don't in a formula.
 fn read_cell(edit line: Statement, column: Str) -> Value {
+  if line.runs_on() { fail line.expected("a space") }
   if line.eat_kind(:quoted) is some(text) { return :text(text) }
   if line.eat("yes") { return :truth(true) }
   if line.eat("no") { return :truth(false) }
   sign = if line.eat("-") { "-" } else { "" }
+  if sign == "-" and not line.runs_on() {
+    fail line.mistake("a `-` by itself isn't a value for {column}")
+  }
+
   digits = line.eat_kind(:number) else fail line.expected("a value for {column}")
   :number(number.read("{sign}{digits}") else fail line.mistake("{digits} is too large"))
 }

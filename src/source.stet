@@ -5,7 +5,12 @@ import ./mistake { Mistake }
 pub type TokenKind = word | number | quoted | symbol
 
 // The text of a quoted token is what stands between its quotes.
-pub data Token { kind: TokenKind, text: Text, line: Int }
+pub data Token {
+  kind: TokenKind,
+  text: Text,
+  line: Int,
+  is_joined: Bool = false,  // to the token before it, with no space
+}
 
 type Line { indent: Int, tokens: Tokens }
 type Tokens = List<Token> where it.size > 0
@@ -54,7 +59,13 @@ pub fn fragment(text: Str, line: Int) -> Statement? {
 
 fn tokenize(text: Str, line: Int) -> List<Token> {
   var input = scan.new(text, scan.Comments { line: "#" }), tokens = List<Token>()
-  while input.skip_to_token() is some(first) { tokens.push(next_token(edit input, first, line)) }
+  var last_end: Int? = none
+  while input.skip_to_token() is some(first) {
+    is_joined = last_end == input.offset()
+    tokens.push(Token { ..next_token(edit input, first, line), is_joined })
+    last_end = input.offset()
+  }
+
   tokens
 }
 
@@ -133,6 +144,9 @@ pub type Statement { tokens: Tokens, at: Size = 0 }
 
 pub fn Statement.first_line(self) -> Int { @tokens[0].line }
 pub fn Statement.is_at_end(self) -> Bool { @at >= @tokens.size }
+
+// Whether the next token follows with no space before it.
+pub fn Statement.runs_on(self) -> Bool { @tokens.get(@at) is some(token) and token.is_joined }
 
 // Tests for a word or a symbol, without reading it.
 pub fn Statement.sees(self, text: Str) -> Bool {

@@ -55,3 +55,8 @@ test "no pair of numbers causes a panic" (a: Number, b: Number) {
   _ = a.divided_by(b) catch _ { a }
   _ = a.to_power(b) catch _ { a }
 }
+
+test "a hair below zero has no root above zero" {
+  level = n("1").divided_by(n("3")).times(n("3")).minus(n("1"))
+  expect level.sqrt() == n("0") and n("-0.0000000004").sqrt() == n("0")
+}

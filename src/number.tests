@@ -60,3 +60,13 @@ test "a hair below zero has no root above zero" {
   level = n("1").divided_by(n("3")).times(n("3")).minus(n("1"))
   expect level.sqrt() == n("0") and n("-0.0000000004").sqrt() == n("0")
 }
+
+test "no number that isn't above zero has a root that is" (units: u32, hundredths: u8) {
+  base = Number { units: -i128(units) }
+  exponent = Number { units: one / 100 * (1 + hundredths % 99) }
+  if base.is_zero() {
+    expect base.to_power(exponent) == n("0")
+  } else {
+    expect base.to_power(exponent) fails :negative_root
+  }
+}

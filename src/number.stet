@@ -89,7 +89,8 @@ pub fn Number.to_power(self, exponent: Number) -> Number {
   nearest = exponent.rounded(:half_up)
   if not nearest.is_same(exponent) {
     if @is_negative() { fail Undefined.negative_root }
-    return from_float(@abs().float().pow(exponent.float()))
+    if @units <= 0 { return whole(0) }  // A hair below zero counts as zero.
+    return from_float(@float().pow(exponent.float()))
   }
 
   if nearest.is_negative() { return from_float(@float().pow(nearest.float())) }

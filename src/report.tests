@@ -109,3 +109,9 @@ test "a total that's too large isn't given" {
   written = reported("kind tile\n  input own\n  material \"tile\" = 10 ^ 15")
   expect not written.is_sound and written.findings().starts_with("MATERIALS\ntile  ?\n")
 }
+
+test "a setting with no answer is named as the cause" {
+  written =
+    reported("let n = 0\nlet k = 1 / n\nlet rate = k + 1\nkind tile\n  input own\n  x = rate * 2")
+  expect written.text.contains("A.x: in the setting k, it divides by zero\n")
+}

@@ -174,3 +174,12 @@ test "a setting with no answer only spoils the figures that use it" {
   expect alone("later\n{lets}") == "(it divides by zero)"
   expect alone("if no then later else 5\n{lets}") == "5"
 }
+
+test "a fault names the setting where it starts, however far it's passed on" (steps: u8) {
+  broken = each("1 / 0", "sqrt(-1)", "10 ^ 16", "yes + 1", "pe[2].size", "smallest pe where no")
+  listing = "catalog pe\n  size\n  1"
+  passing_on = List.filled_by(steps, n => "let s{n + 1} = s{n} + 1").join("\n")
+  lets = "let s0 = {broken}\n{passing_on}\nlet f(n) = n * s{steps}"
+  reason = alone("{broken}\n{listing}").trim_prefix("(")
+  expect alone("{each("s{steps}", "f(2)")}\n{lets}\n{listing}") == "(in the setting s0, {reason}"
+}

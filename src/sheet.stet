@@ -71,10 +71,17 @@ fn work_out_settings(field: Field) -> Settings {
   for name, definition in field.rules.library.definitions {
     if definition.parameter_count > 0 { continue }
     outcome = Scope { field, settings, outcomes: [], pipe: 0 }.outcome(definition.body.expr)
-    settings[name] = outcome
+    settings[name] = blame_setting(name, outcome)
   }
 
   settings
+}
+
+// A setting's problem is reported at each formula that uses it, so it says where it started.
+fn blame_setting(name: Str, take outcome: Outcome) -> Outcome {
+  lead = "in the setting"
+  :unknown(:problem(reason)) = outcome else return outcome
+  if reason.starts_with(lead) { outcome } else { :unknown(:problem("{lead} {name}, {reason}")) }
 }
 
 fn compute(field: Field, settings: Settings, cell: Cell, outcomes: [Outcome?]) -> Outcome {

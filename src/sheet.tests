@@ -171,7 +171,7 @@ test "a setting is worked out once, however often it's used" {
 
 test "a setting with no answer only spoils the figures that use it" {
   lets = "let broken = 1 / 0\nlet later = broken + 1"
-  expect alone("later\n{lets}") == "(it divides by zero)"
+  expect alone("later\n{lets}") == "(in the setting broken, it divides by zero)"
   expect alone("if no then later else 5\n{lets}") == "5"
 }
 

@@ -93,6 +93,14 @@ fn compute(field: Field, settings: Settings, cell: Cell, outcomes: [Outcome?]) -
 
   claim follows(field, settings, outcomes, cell, result)
 
+  // A cell has the plan's value, or else what its own formula comes to at its own pipe.
+  claim if field.given(cell) is some(surveyed) {
+    result is :known(known) and known == surveyed
+  } else {
+    field.attribute(cell).formula is some(own)
+      and result == Scope { field, settings, outcomes, pipe: field.owner(cell) }.outcome(own.expr)
+  }
+
   if field.given(cell) is some(given) { return :known(given) }
   formula = field.formula(cell) else panic("a plan gives each input that has no formula")
   Scope { field, settings, outcomes, pipe: field.owner(cell) }.outcome(formula.expr)
@@ -107,5 +115,9 @@ pub fn Sheet.outcome(self, cell: Cell) -> read Outcome {
 }
 
 pub fn Sheet.scope(self, pipe: Size) -> Scope {
+  // Checks and materials are worked out at their own pipe, from this sheet's figures.
+  claim result.pipe == pipe and identical(result.field, @field)
+  claim identical(result.settings, @settings) and result.outcomes == @outcomes
+
   Scope { field: @field, settings: @settings, outcomes: @outcomes, pipe }
 }

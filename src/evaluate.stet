@@ -5,6 +5,7 @@ import ./field { Cell, Field }
 import ./formula { Builtin, CatalogColumn, Expr, Fact, Gathering, Link, Operator, Place, Reference }
 import ./number { Number }
 import ./totals { adds_share, adds_up, sum_above }
+import ./tree
 import ./value { Value }
 
 pub type Outcome = known(Value) | unknown(Fault)
@@ -44,6 +45,18 @@ spec fn Scope.can_read(self, reference: Reference) -> Bool {
   }
 }
 
+// The value that a name stands for here, if there's such a cell and it's known.
+spec fn Scope.named(self, reference: Reference) -> Value? {
+  pipe = match reference.place {
+    :here => @pipe
+    :below => try try @field.plan.tree.below.get(@pipe)
+    :above => try @branch
+  }
+
+  outcome = @outcomes.get(try @field.cell_of(pipe, reference.name))
+  if outcome is some(some(:known(known))) { known } else { none }
+}
+
 pub fn Scope.outcome(self, expr: Expr) -> Outcome {
   claim before recall(outcomes, cell) { is_computed(@field, outcomes, cell) or not @is_ready(expr) }
   claim if result is :known(known) { adds_up(self, expr, known) }
@@ -78,6 +91,19 @@ pub fn Scope.value(self, expr: Expr) -> Value fails Fault {
       and @candidate is some(row)
       and row.cells.get(column.position) is some(cell)
       and result == cell
+  }
+
+  // `below.depth` is the depth of the pipe below, and has no answer unless that's known.
+  claim if expr is :attribute(reference) {
+    if @named(reference) is some(known) { succeeds and result == known } else { fails }
+  }
+
+  claim if expr is :listed(column, size) and succeeds {
+    any row in @catalog(column.catalog).rows {
+      row.size.is_same(@number(size))
+        and row.cells.get(column.position) is some(cell)
+        and result == cell
+    }
   }
 
   claim if succeeds { adds_up(self, expr, result) }
@@ -131,7 +157,12 @@ pub fn Scope.truth(self, expr: Expr) -> Bool {
   as_truth(@value(expr))
 }
 
-pub fn Scope.branches(self) -> [Size] { @field.plan.tree.above[@pipe] }
+pub fn Scope.branches(self) -> [Size] {
+  claim tree.lists_branches(result, @field.plan.tree.below, @pipe)
+
+  @field.plan.tree.above[@pipe]
+}
+
 pub fn Scope.catalog(self, name: Str) -> read Catalog { @field.rules.library.catalog(name) }
 
 fn Scope.pipe_at(self, place: Place) -> Size {

@@ -106,6 +106,7 @@ pub fn Scope.value(self, expr: Expr) -> Value fails Fault {
     }
   }
 
+  claim if expr is :chain(first, links) and succeeds { result == @chain(first, links) }
   claim if succeeds { adds_up(self, expr, result) }
 
   match expr {
@@ -336,6 +337,9 @@ fn Scope.chain(self, first: Expr, links: [Link]) -> Value {
   }
 
   claim if succeeds { adds_share(self, first, links, result) }
+  claim if succeeds and links is [link] and link.operator.binding == :comparing {
+    is_fair(link.operator, @value(first), @value(link.operand), result)
+  }
 
   var so_far = @value(first)
   for at, link in links {
@@ -343,6 +347,11 @@ fn Scope.chain(self, first: Expr, links: [Link]) -> Value {
       adds_up(self, first, so_far)
     } else {
       adds_share(self, first, links, so_far)
+    }
+
+    invariant if at == 0 { so_far == @value(first) }
+    invariant if at == 1 and links[0].operator.binding == :comparing {
+      is_fair(links[0].operator, @value(first), @value(links[0].operand), so_far)
     }
 
     if link.operator == :either and as_truth(so_far) { return so_far }
@@ -353,7 +362,24 @@ fn Scope.chain(self, first: Expr, links: [Link]) -> Value {
   so_far
 }
 
+// A comparison of numbers gives the exact answer, except that two which are less than a billionth
+// apart may count as equal.
+spec fn is_fair(operator: Operator, left: Value, right: Value, answer: Value) -> Bool {
+  (:number(a), :number(b)) = (left, right) else return true
+  :truth(truth) = answer else return false
+  gap = a.units - b.units
+  truth == holds(operator, gap) or (gap.abs() < 1_000_000_000 and truth == holds(operator, 0))
+}
+
+spec fn holds(comparison: Operator, gap: Int) -> Bool {
+  if gap < 0 { return comparison is :less | :at_most | :unequal }
+  if gap > 0 { return comparison is :greater | :at_least | :unequal }
+  comparison is :equal | :at_most | :at_least
+}
+
 fn apply(operator: Operator, left: Value, right: Value) -> Value {
+  claim if succeeds and operator.binding == :comparing { is_fair(operator, left, right, result) }
+
   match operator {
     :either => :truth(as_truth(left) or as_truth(right))
     :both => :truth(as_truth(left) and as_truth(right))

@@ -78,6 +78,10 @@ fn stop(exit: Exit, message: Str) -> u8 {
 
 fn main() -> u8 {
   claim every report.write returned written { written.is_sound or result != 0 }
+  claim every report.write returned written { not written.is_sound or result is 0 | 3 }
+  claim if report.write never called {
+    every report.explain returned written { written.is_sound or result != 0 }
+  }
 
   options = cli.read<Options>("drains") catch e { return cli.report(e) }
   output = run(options.command) catch refusal { return stop(:refused, refusal.message) }

@@ -35,6 +35,15 @@ pub fn write(sheet: Sheet) -> Report {
 
   claim if result.is_sound { materials.add_up(sheet).is_complete() }
 
+  // And it's sound whenever none of that is so.
+  claim if not result.is_sound {
+    (any cell in 0..sheet.field.cell_count() { sheet.outcome(cell) is :unknown(_) })
+      or (any pipe in 0..sheet.field.pipe_count() {
+        any made in checks.at_pipe(sheet, pipe) { made.verdict is not :passed }
+      })
+      or not materials.add_up(sheet).is_complete()
+  }
+
   var findings = Findings { problems: list_problems(sheet) }
   for pipe in 0..sheet.field.pipe_count() {
     invariant if findings.is_empty() {
@@ -42,6 +51,14 @@ pub fn write(sheet: Sheet) -> Report {
         checks.at_pipe(sheet, done) returns _
           and every made in checks.at_pipe(sheet, done) { made.verdict is :passed }
       }
+    }
+
+    invariant if not findings.is_empty() {
+      (any cell in 0..sheet.field.cell_count() { sheet.outcome(cell) is :unknown(_) })
+        or any done in 0..pipe {
+          checks.at_pipe(sheet, done) returns _
+            and any made in checks.at_pipe(sheet, done) { made.verdict is not :passed }
+        }
     }
 
     findings.add_checks(sheet, checks.at_pipe(sheet, pipe))
@@ -66,6 +83,8 @@ pub fn write(sheet: Sheet) -> Report {
 }
 
 pub fn explain(sheet: Sheet, cell: Cell, reach: Reach) -> Report {
+  claim result.is_sound == (sheet.outcome(cell) is :known(_))
+
   outcome = sheet.outcome(cell)
   answer = match outcome {
     :known(known) => " = {known.written()}"
@@ -200,6 +219,9 @@ fn materials_table(bill: Bill) -> Text {
 
 // Lists only the cells where trouble starts, and not those that depend on them.
 fn list_problems(sheet: Sheet) -> List<Text> {
+  claim result.is_empty()
+    or any cell in 0..sheet.field.cell_count() { sheet.outcome(cell) is :unknown(_) }
+
   var problems = List<Text>()
   for cell in 0..sheet.field.cell_count() {
     if sheet.outcome(cell) is :unknown(:problem(_)) {

@@ -86,6 +86,19 @@ test "materials are added up by label and unit, with the smaller sizes first" {
     """
 }
 
+test "a material only replaces its parent's if the unit is the same too" {
+  written = reported("""
+    kind base
+      input own
+      material "tile" in m = own
+      material "sock" in m = own
+    kind tile like base
+      material "tile" in rolls = 1
+      material "sock" in m = 2
+    """)
+  expect written.findings().starts_with("MATERIALS\ntile  31  m\ntile   5  rolls\nsock  10  m\n\n")
+}
+
 test "a list of materials says when it's short" {
   written = reported("""
     kind tile

@@ -99,11 +99,11 @@ pub fn Scope.value(self, expr: Expr) -> Value fails Fault {
   }
 
   claim if expr is :listed(column, size) and succeeds {
-    any row in @catalog(column.catalog).rows {
-      row.size.is_same(@number(size))
-        and row.cells.get(column.position) is some(cell)
-        and result == cell
-    }
+    @number(size) returns wanted
+      and @field.rules.library.catalogs.get(column.catalog) is some(listing)
+      and any row in listing.rows {
+        row.size.is_same(wanted) and row.cells.get(column.position) is some(cell) and result == cell
+      }
   }
 
   claim if expr is :chain(first, links) and succeeds { result == @chain(first, links) }
@@ -338,7 +338,9 @@ fn Scope.chain(self, first: Expr, links: [Link]) -> Value {
 
   claim if succeeds { adds_share(self, first, links, result) }
   claim if succeeds and links is [link] and link.operator.binding == :comparing {
-    is_fair(link.operator, @value(first), @value(link.operand), result)
+    @value(first) returns left
+      and @value(link.operand) returns right
+      and is_fair(link.operator, left, right, result)
   }
 
   var so_far = @value(first)
@@ -349,9 +351,11 @@ fn Scope.chain(self, first: Expr, links: [Link]) -> Value {
       adds_share(self, first, links, so_far)
     }
 
-    invariant if at == 0 { so_far == @value(first) }
+    invariant if at == 0 { @value(first) returns left and so_far == left }
     invariant if at == 1 and links[0].operator.binding == :comparing {
-      is_fair(links[0].operator, @value(first), @value(links[0].operand), so_far)
+      @value(first) returns left
+        and @value(links[0].operand) returns right
+        and is_fair(links[0].operator, left, right, so_far)
     }
 
     if link.operator == :either and as_truth(so_far) { return so_far }

@@ -1,25 +1,7 @@
 # Notes
 
 ## Open questions about the spec
-- The spec gives no file formats. Formulas go in a rules file, and the plan is a CSV file, since a
-  survey usually ends up in a spreadsheet.
-- It names no units. The program has none, so the formulas decide whether a length is in metres or
-  in feet.
-- Is a formula circular if the circle goes through the side of an `if` that isn't taken? Here it
-  is, so that a survey figure can't decide whether the formulas have an order.
-- May two pipes discharge side by side at the outlet? Here exactly one does.
-- It sets no limit on how much a `let` function may do. Here one is refused, even if nothing calls
-  it, beyond the limits in README.md, since it could otherwise crash the program or never finish.
-  The limits are for each call, and one that's near them takes about 7 ms. Should a whole run have
-  a limit? Here it has none, since one could refuse a large field.
-- How far should workings go? Here they don't go inside a `let` function or a gathering's term, so a
-  check may show only `deep_enough(0.65) = no`, and a lookup in there doesn't list the sizes that it
-  tried. Setting those out would make each report longer.
-- Should a material replace its parent's if only the name is the same? Here the unit has to match
-  too, so "tile" in ft is listed as well as the parent's "tile" in m. Otherwise adding "tile" in
-  rolls would drop the metres.
-- Are 9 places enough? `1 / 0.05 ^ 8` divides by zero here, while `sqrt(1 - 1 / 3 * 3)` is a
-  billionth, since a tiny figure can't be told from what a division left over.
+None.
 
 ## Rules that must always hold
 1. Each attribute of each pipe is computed at most once, and only after all that its formula reads.
@@ -29,8 +11,11 @@
 5. A figure that couldn't be worked out never passes for one that could. No check passes on it, and
    no list of materials is short without saying so.
 6. A plan is only accepted if all of its pipes drain to its one outlet.
+7. An opened call ends in the very answer that the call has in its formula, even where its arguments
+   are shown rounded.
 
 ## Other rules
+- The program has no units, so the formulas decide whether a length is in metres or in feet.
 - Names are matched exactly, capitals included. Spaces around a plan's cell don't count, even
   no-break ones.
 - Both files are UTF-8, and their lines end with LF or CR LF. The rules are refused if any other
@@ -40,6 +25,7 @@
 - A catalog's cells have spaces between them, and a minus sign has none after it.
 - A plan is refused if it has a column that no kind takes, or a value that its pipe's kind doesn't.
 - Only the first mistake in a file is reported, and only one circle. A circle stops `explain` too.
+- A circle through the side of an `if` that isn't taken is still a circle.
 - A value in the plan replaces that input's formula at that pipe, so it can break a circle.
 - A kind that others are `like` may read attributes that only they define. No pipe can then be of it.
 - Reading an attribute that a neighbor's kind lacks is a fault. The branch is never skipped.
@@ -54,8 +40,19 @@
   The report names the setting where that starts.
 - The report's last line only counts the unknown figures where trouble starts.
 - A formula may nest about 160 brackets deep.
+- A `let` function that's beyond its limits is refused even if nothing calls it. The limits are for
+  each call, and a whole run has none.
 - Tables give 3 decimal places unless `show` says otherwise, and more if it takes more to give 3
   digits. Workings give 9. With no `show`, the table has every attribute.
 - In the table, `-` means that the pipe's kind has no such attribute.
 - A material whose quantity is 0 at a pipe is left out there. A negative quantity is a deduction.
 - Workings read the attributes that were computed, and only repeat the arithmetic inside a formula.
+- Workings open each call of a `let` function that's shown with its figures put in. That includes
+  one after an `and` or an `or` that's settled, and those on both sides of an `if` whose condition
+  isn't yes or no. A call anywhere in the brackets of `tile[…].bore` counts as shown.
+- A call stays shut if an argument has no answer, if it's in a gathering's term, or if it's inside
+  three opened calls. On the line of a size tried, so does one that comes to a number, even in
+  `tile[…].bore`. The calls in a shut call's arguments are judged by themselves.
+- An opened call or a size tried stands two spaces further in than the line that holds it. They come
+  from left to right, with what's in an argument before its call, and as often as they're written.
+- The side of an `if` that isn't taken is shown as `...`, and a setting only by its value.

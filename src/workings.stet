@@ -11,6 +11,22 @@ import ./sheet { Sheet }
 pub type Reach = this_pipe | whole_field
 
 const line_width = 100
+const max_opened_calls = 3  // one inside another
+
+// Where a formula stands in the workings.
+type Position {
+  indent: Size = 2,
+  opened_calls: Size = 0,  // how many it's inside
+  is_size_tried: Bool = false,
+}
+
+fn Position.for_call(self) -> Position {
+  Position { indent: @indent + 2, opened_calls: @opened_calls + 1 }
+}
+
+fn Position.for_size(self) -> Position {
+  Position { ..self, indent: @indent + 2, is_size_tried: true }
+}
 
 pub fn of_cell(sheet: Sheet, cell: Cell, reach: Reach) -> Text {
   trace_back(sheet, sheet.field.owner(cell), [cell], reach)
@@ -19,7 +35,7 @@ pub fn of_cell(sheet: Sheet, cell: Cell, reach: Reach) -> Text {
 // For a formula that isn't an attribute's, such as a check.
 pub fn of_formula(sheet: Sheet, pipe: Size, formula: Formula) -> Text {
   scope = sheet.scope(pipe)
-  set_out(scope, none, formula.expr, scope.outcome(formula.expr))
+  set_out(scope, Position {}, "", formula.expr, scope.outcome(formula.expr))
     + trace_back(sheet, pipe, sheet.field.cells_read(pipe, formula), :this_pipe)
 }
 
@@ -36,7 +52,7 @@ fn trace_back(sheet: Sheet, pipe: Size, starts: [Cell], reach: Reach) -> Text {
     if owner != pipe and reach == :this_pipe {
       from_others.push("{name} = {figure(outcome)}")
     } else if field.formula(cell) is some(formula) {
-      text.add(set_out(sheet.scope(owner), name, formula.expr, outcome))
+      text.add(set_out(sheet.scope(owner), Position {}, "{name} = ", formula.expr, outcome))
       for needed in field.cells_read(owner, formula) {
         if not seen.has(needed) { waiting.push_back(needed) }
         seen.add(needed)
@@ -53,17 +69,17 @@ fn listing(title: Str, items: [Text]) -> Text {
   if items.is_empty() { "" } else { "  {title}: {items.join(", ")}\n" }
 }
 
-// Writes the formula, the same with figures, and the result.
-fn set_out(scope: Scope, name: Str?, expr: Expr, outcome: Outcome) -> Text {
-  var trials = ""
-  steps = [expr.written()] + steps_of(scope, expr, edit trials) + [figure(outcome)]
-  lead: Text = if name is some(named) { "  {named} = " } else { "  " }
-  lay_out(lead, steps, link: if is_comparison(expr) { "->" } else { "=" }) + trials
+// Writes the formula, the same with figures, and the result, with its calls and lookups under it.
+fn set_out(scope: Scope, at: Position, heading: Str, expr: Expr, outcome: Outcome) -> Text {
+  var details = ""
+  steps = [expr.written()] + steps_of(scope, at, expr, edit details) + [figure(outcome)]
+  lay_out(at, heading, steps, link: if is_comparison(expr) { "->" } else { "=" }) + details
 }
 
 // The steps take a line each if they don't fit on one.
-fn lay_out(lead: Str, take steps: List<Text>, link: Str) -> Text {
+fn lay_out(at: Position, heading: Str, take steps: List<Text>, link: Str) -> Text {
   steps.dedup()
+  lead = " ".repeat(at.indent) + heading
   one_line = "{lead}{steps.join(" {link} ")}"
   if one_line.char_count() <= line_width { return "{one_line}\n" }
   indent = " ".repeat(max(lead.char_count() - 2, 4))
@@ -71,9 +87,9 @@ fn lay_out(lead: Str, take steps: List<Text>, link: Str) -> Text {
 }
 
 // Returns the formula with its figures put in, and then with each side of a comparison worked out.
-// The sizes that any lookups tried are added to `trials`.
-fn steps_of(scope: Scope, expr: Expr, edit trials: Text) -> List<Text> {
-  var steps: List<Text> = [with_figures(scope, expr, edit trials)]
+// Its opened calls, and the sizes that its lookups tried, are added to `details`.
+fn steps_of(scope: Scope, at: Position, expr: Expr, edit details: Text) -> List<Text> {
+  var steps: List<Text> = [with_figures(scope, at, expr, edit details)]
   if is_comparison(expr) {
     steps.push(expr.written_with(part => if is_comparison(part) {
       none
@@ -93,15 +109,21 @@ fn is_comparison(expr: Expr) -> Bool {
   }
 }
 
-fn with_figures(scope: Scope, expr: Expr, edit trials: Text) -> Text {
+fn with_figures(scope: Scope, at: Position, expr: Expr, edit details: Text) -> Text {
   expr.written_with(part => match part {
-    :attribute(_) | :fact(_, _) | :candidate(_) | :setting(_) => operand(scope.outcome(part))
+    :attribute(_) | :fact(_, _) | :candidate(_) | :setting(_) | :parameter(_, _) =>
+      operand(scope.outcome(part))
+    :call(name, arguments) => {
+      shown = arguments.map(argument => with_figures(scope, at, argument, edit details))
+      if open_call(scope, at, name, arguments) is some(opened) { details.add(opened) }
+      "{name}({shown.join(", ")})"
+    }
     :listed(_, size) => {
-      _ = with_figures(scope, size, edit trials)
+      _ = with_figures(scope, at, size, edit details)
       operand(scope.outcome(part))
     }
     :lookup(catalog, condition) => {
-      trials.add(sizes_tried(scope, catalog, condition))
+      details.add(sizes_tried(scope, at.for_size(), catalog, condition))
       operand(scope.outcome(part))
     }
     :gather(gathering, term, extra) => {
@@ -110,27 +132,41 @@ fn with_figures(scope: Scope, expr: Expr, edit trials: Text) -> Text {
       })
 
       if terms.is_empty() { terms.push("no branches") }
-      if extra is some(more) { terms.push(with_figures(scope, more, edit trials)) }
+      if extra is some(more) { terms.push(with_figures(scope, at, more, edit details)) }
       "{gathering.name}({terms.join(", ")})"
     }
     :choice(condition, chosen, otherwise) => {
       :known(:truth(is_chosen)) = scope.outcome(condition) else return none
-      start = "if {with_figures(scope, condition, edit trials)} then"
-      taken = with_figures(scope, if is_chosen { chosen } else { otherwise }, edit trials)
+      start = "if {with_figures(scope, at, condition, edit details)} then"
+      taken = with_figures(scope, at, if is_chosen { chosen } else { otherwise }, edit details)
       if is_chosen { "{start} {taken} else ..." } else { "{start} ... else {taken}" }
     }
     else => none
   })
 }
 
+// Sets out the function's formula for a call that stands at `at`, unless the call stays shut.
+fn open_call(scope: Scope, at: Position, name: Str, arguments: [Expr]) -> Text? {
+  if at.opened_calls >= max_opened_calls { return none }
+  values = arguments.map(argument => scope.value(argument)) catch _ { return none }
+  inside = Scope { ..scope, arguments: values }
+  body = scope.field.rules.library.definition(name).body.expr
+  outcome = inside.outcome(body)
+  if at.is_size_tried and outcome is :known(:number(_)) { return none }
+
+  heading = "{name}({values.map(value => value.written()).join(", ")}): "
+  set_out(inside, at.for_call(), heading, body, outcome)
+}
+
 // Shows the sizes from the smallest up, as far as the first that isn't ruled out.
-fn sizes_tried(scope: Scope, catalog: Str, condition: Expr) -> Text {
+fn sizes_tried(scope: Scope, at: Position, catalog: Str, condition: Expr) -> Text {
   var text = ""
   for row in scope.catalog(catalog).rows.sorted_by(it => it.size.units) {
     trial = Scope { ..scope, candidate: row }
     outcome = trial.outcome(condition)
-    steps = steps_of(trial, condition, edit text) + [figure(outcome)]
-    text.add(lay_out("    {catalog} {row.size.trimmed()}: ", steps, link: "->"))
+    var details = ""
+    steps = steps_of(trial, at, condition, edit details) + [figure(outcome)]
+    text.add(lay_out(at, "{catalog} {row.size.trimmed()}: ", steps, link: "->") + details)
     if not evaluate.rules_out(outcome) { break }
   }
 

@@ -5,7 +5,7 @@ import ./report
 import ./samples { field_of }
 import ./schedule { Circle }
 import ./sheet { Sheet }
-import ./worlds { Material, Term, World, names }
+import ./worlds { Material, Term, World, functions, names }
 
 const one: i128 = 1_000_000_000_000_000_000
 
@@ -76,6 +76,7 @@ data View {
   pipe: Int,
   branch: Int? = none,
   flow: Int = 0,
+  arguments: Map<Text, Figure> = Map(),
 }
 
 fn branches_of(world: World, pipe: Int) -> List<Int> {
@@ -90,6 +91,7 @@ fn View.figure(self, term: Term) -> Figure fails Trouble {
     :word("rate") => numeral("1.5")
     :word("broken") => fail Trouble.own
     :word("pe.flow") => :number(one * @flow)
+    :word(word) if @arguments.has(word) => @arguments[word]
     :word(word) => if word.starts_with(`"`) { :text(word.replace(`"`, "")) } else { numeral(word) }
     :read("above.", name) => @read(@branch else panic("it's in a gathering"), name)
     :read("below.", name) => @read(@world.pipes[@pipe].into else fail Trouble.own, name)
@@ -100,6 +102,8 @@ fn View.figure(self, term: Term) -> Figure fails Trouble {
       operate(name, :number(@figure(left).units()), @figure(right))
     :binary(operator, left, right) => operate(operator, @figure(left), @figure(right))
     :unary("not", inner) => :truth(not @figure(inner).is_yes())
+    :unary(name, inner) if name is "covers" | "choose" | "refit" =>
+      @inside(name, [inner]).figure(functions[name].body)
     :unary(name, inner) => @apply(name, @figure(inner).units())
     :choice(condition, yes, no) => @figure(if @figure(condition).is_yes() { yes } else { no })
     :gather(name, each_term, extra) => @gather(name, each_term, extra)
@@ -111,6 +115,12 @@ fn View.figure(self, term: Term) -> Figure fails Trouble {
       fail Trouble.own
     }
   }
+}
+
+fn View.inside(self, name: Str, terms: [Term]) -> View fails Trouble {
+  var arguments = Map<Text, Figure>()
+  for at, parameter in functions[name].parameters { arguments[parameter] = @figure(terms[at]) }
+  View { ..self, arguments }
 }
 
 fn View.read(self, pipe: Int, name: Str) -> Figure {
@@ -376,4 +386,105 @@ test "the made-up fields between them have every kind of ending" {
   ] {
     expect reports.any(text => text.contains(words))
   }
+}
+
+fn View.answer(self, term: Term) -> Text {
+  match @figure(term) catch _ { return "?" } {
+    :text(text) => "\"{text}\""
+    other => other.printed().without_trailing_zeros()
+  }
+}
+
+type Holder = call | size
+
+// Lists the opened calls and the sizes tried under a term, each as its heading and its answer.
+// `holders` has those that the term is inside, from the outermost.
+fn View.details(self, term: Term, holders: List<Holder>) -> List<Text> {
+  match term {
+    :word(_) | :read(_, _) | :gather(_, _, none) => []
+    :gather(_, _, some(extra)) => @details(extra, holders)
+    :unary(name, inner) => @details(inner, holders) + @opened(term, name, [inner], holders)
+    :binary(name, left, right) => @details(left, holders)
+      + @details(right, holders)
+      + @opened(term, name, [left, right], holders)
+    :choice(condition, yes, no) => @details(condition, holders) + match @answer(condition) {
+      "yes" => @details(yes, holders)
+      "no" => @details(no, holders)
+      else => @details(yes, holders) + @details(no, holders)
+    }
+    :lookup(condition) => {
+      var lines = List<Text>()
+      for (size, flow) in @world.sizes.sorted() {
+        trial = View { ..self, flow }
+        lines.push("{"  ".repeat(holders.size)}pe {size}: {trial.answer(condition)}")
+        lines.append(trial.details(condition, holders + [:size]))
+        if trial.answer(condition) != "no" { break }
+      }
+
+      lines
+    }
+  }
+}
+
+fn View.opened(self, call: Term, name: Str, terms: [Term], holders: List<Holder>) -> List<Text> {
+  function = functions.get(name) else return []
+  inside = @inside(name, terms) catch _ { return [] }
+  is_number = (@figure(call) is :number(_)) catch _ { false }
+  if holders.last() is some(:size) and is_number { return [] }
+  if holders.count(holder => holder == :call) == 3 { return [] }
+
+  values = terms.map(term => @answer(term)).join(", ")
+  ["{"  ".repeat(holders.size)}{name}({values}): {@answer(call)}"]
+    + inside.details(function.body, holders + [:call])
+}
+
+// Reads the same from under the first formula of an explanation.
+fn details_in(explanation: Str) -> List<Text> {
+  var whole_lines = List<Text>()
+  for line in explanation.lines() {
+    if line.words().first() is some("=" | "->") {
+      whole_lines[whole_lines.size - 1].add(line)
+    } else {
+      whole_lines.push(line)
+    }
+  }
+
+  var found = List<Text>()
+  for line in whole_lines[2..] {
+    detail = line.strip_prefix("    ") else break
+    found.push("{detail.cut(':').0}: {detail.words().last() else panic("it has an answer")}")
+  }
+
+  found
+}
+
+// Returns the details of every formula in the field.
+fn compare_details(world: World) -> List<Text> {
+  answers = solve(world) else return []
+  laid = field_of(world.rules_text(), world.plan_text())
+  worked = Sheet.new(laid)
+  var all_found = List<Text>()
+  for (pipe, name), _ in answers {
+    if world.pipes[pipe].given.has(name) { continue }
+    cell = laid.find_cell(pipe, name) else panic("the pipe has it")
+    found = details_in(report.explain(worked, cell, :this_pipe).text)
+    term = world.whole_kind(world.pipes[pipe].kind).attributes[name]
+    expect found == View { world, answers, pipe }.details(term, [])
+    all_found.append(found)
+  }
+
+  all_found
+}
+
+test "workings open the slow version's calls, in its order and with its answers" (seed: u64) {
+  _ = compare_details(World.new(seed))
+}
+
+test "the made-up fields between them open calls in every way" {
+  lines = List.filled_by(100, seed => u64(seed)).flat_map(seed => compare_details(World.new(seed)))
+  for start in ["mix(", "  fit(", "    mix(", "    pe ", "      covers("] {
+    expect lines.any(line => line.starts_with(start))
+  }
+
+  expect lines.any(line => line.starts_with("    covers(") and line.ends_with("?"))
 }

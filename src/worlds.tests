@@ -2,7 +2,7 @@
 import random { Rng }
 
 pub type Term =
-  | word(Text)  // a literal, a setting or a column of the row that's being tried
+  | word(Text)  // a literal, a setting, a parameter or a column of the row that's being tried
   | read(prefix: Text, name: Text)  // an attribute or a fact
   | binary(Text, Term, Term)
   | unary(Text, Term)
@@ -32,6 +32,28 @@ pub data World { sizes: List<(Int, Int)>, kinds: List<Kind> = [], pipes: List<Pi
 // A kind may lack `spare`, so only neighbors read it.
 pub const names: List<Text> = ["own", "spare", "a", "b", "c"]
 const numerals: List<Text> = ["0", "1", "2", "3", "7", "0.5", "0.1", "2.25"]
+
+pub data Function { parameters: List<Text>, body: Term }
+
+// Every world has these `let`s. Each of the last three calls another, so they go four deep.
+pub const functions = make_functions()
+
+fn make_functions() -> Map<Text, Function> {
+  (n, flow) = (Term.word("n"), Term.word("pe.flow"))
+  var made = Map<Text, Function>()
+  made["mix"] = Function {
+    parameters: ["first", "second"],
+    body: :binary("-", :word("first"), :binary("*", :word("second"), :word("rate"))),
+  }
+
+  made["fit"] = of_n(:lookup(:binary(">=", flow, n)))
+  made["covers"] = of_n(:binary(">", :binary("/", :binary("mix", n, :word("1")), n), :word("0.5")))
+  made["choose"] = of_n(:lookup(:unary("covers", :binary("mix", flow, n))))
+  made["refit"] = of_n(:choice(:unary("covers", n), :unary("choose", :unary("fit", n)), n))
+  made
+}
+
+fn of_n(take body: Term) -> Function { Function { parameters: ["n"], body } }
 
 fn pick(edit rng: Rng, choices: [Text]) -> Text { choices[rng.below(choices.size)] }
 fn one_in(edit rng: Rng, count: Int) -> Bool { rng.below(count) == 0 }
@@ -77,7 +99,7 @@ fn Spot.number(self, edit rng: Rng) -> Term {
       inner.number(edit rng),
     )
     9 => :unary(
-      pick(edit rng, ["-", "abs", "round", "floor", "ceil", "fit"]),
+      pick(edit rng, ["-", "abs", "round", "floor", "ceil", "fit", "choose", "refit"]),
       inner.number(edit rng),
     )
     10 => :choice(inner.truth(edit rng), inner.number(edit rng), inner.number(edit rng))
@@ -128,12 +150,13 @@ fn Spot.gathering(self, edit rng: Rng) -> Term {
 fn Spot.truth(self, edit rng: Rng) -> Term {
   inner = Spot { ..self, depth: @depth - 1 }
   if one_in(edit rng, 40) { return :word("1") }
-  match rng.below(if @depth > 0 { 7 } else { 4 }) {
+  match rng.below(if @depth > 0 { 8 } else { 4 }) {
     0 => :binary("==", :read(if @in_gathering { "above." } else { "" }, "kind"), :word(`"K1"`))
     4 => :binary(pick(edit rng, ["and", "or"]), inner.truth(edit rng), inner.truth(edit rng))
     5 => :unary("not", inner.truth(edit rng))
     6 if not @in_gathering =>
       :gather(pick(edit rng, ["any", "all"]), inner.branch_term(edit rng, "<="), none)
+    7 => :unary("covers", inner.number(edit rng))
     else => :binary(
       pick(edit rng, ["<", "<=", ">", ">=", "==", "!="]),
       inner.number(edit rng),
@@ -226,13 +249,15 @@ pub fn World.rules_text(self) -> Text {
     let half = 1 / 2
     let rate = half + half + half
     let broken = rate / 0
-    let mix(first, second) = first - second * rate
-    let fit(needed) = smallest pe where pe.flow >= needed
     show {names.map(name => "{name} to 9").join(", ")}
     catalog pe
       size flow
     """
   for (size, flow) in @sizes { text.add("\n  {size} {flow}") }
+  for name, function in functions {
+    text.add("\nlet {name}({function.parameters.join(", ")}) = {function.body.text()}")
+  }
+
   for index, kind in @kinds {
     text.add("\nkind K{index}")
     text.add(if kind.parent is some(parent) { " like K{parent}" } else { "\n  input own" })

@@ -46,3 +46,15 @@ code=0
 [ ! -s out ]
 grep -q 'go round in a circle' err
 [ "$(wc -l < err)" -le 5 ]
+
+# A check that fails at every pipe opens its call at each.
+cat > failing <<'END'
+let is_long(metres) = metres > 1
+kind tile
+  input length
+  check "long enough": is_long(length)
+END
+code=0
+"$PROGRAM" report failing plan > out || code=$?
+[ "$code" = 1 ]
+[ "$(grep -cxF '    is_long(0.1): metres > 1 -> 0.1 > 1 -> no' out)" = $count ]

@@ -106,6 +106,21 @@ pub fn Scope.value(self, expr: Expr) -> Value fails Fault {
       }
   }
 
+  // A call comes to what the function's formula does, for the values of its arguments.
+  claim if expr is :call(name, arguments) {
+    every values: List<Value> {
+      if values.size == arguments.size and every at, argument in arguments {
+        @value(argument) returns found and values[at] == found
+      } {
+        if succeeds {
+          Scope { ..self, arguments: values }.value(@body(name)) returns answer and result == answer
+        } else {
+          Scope { ..self, arguments: values }.value(@body(name)) fails _
+        }
+      }
+    }
+  }
+
   claim if expr is :chain(first, links) and succeeds { result == @chain(first, links) }
   claim if succeeds { adds_up(self, expr, result) }
 
@@ -127,7 +142,7 @@ pub fn Scope.value(self, expr: Expr) -> Value fails Fault {
     :setting(name) => @setting(name)
     :call(name, arguments) => {
       values = arguments.map(it => @value(it))
-      Scope { ..self, arguments: values }.value(@field.rules.library.definition(name).body.expr)
+      Scope { ..self, arguments: values }.value(@body(name))
     }
     :parameter(_, position) => @arguments[position]
     :gather(gathering, term, extra) => @gather(gathering, term, extra)
@@ -165,6 +180,8 @@ pub fn Scope.branches(self) -> [Size] {
 }
 
 pub fn Scope.catalog(self, name: Str) -> read Catalog { @field.rules.library.catalog(name) }
+
+pub fn Scope.body(self, name: Str) -> read Expr { @field.rules.library.definition(name).body.expr }
 
 fn Scope.pipe_at(self, place: Place) -> Size {
   match place {

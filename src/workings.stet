@@ -6,6 +6,7 @@ import ./evaluate { Outcome, Scope }
 import ./field { Cell }
 import ./formula { Expr, Formula }
 import ./sheet { Sheet }
+import ./value { Value }
 
 // How far to follow what a formula reads.
 pub type Reach = this_pipe | whole_field
@@ -115,7 +116,10 @@ fn with_figures(scope: Scope, at: Position, expr: Expr, edit details: Text) -> T
       operand(scope.outcome(part))
     :call(name, arguments) => {
       shown = arguments.map(argument => with_figures(scope, at, argument, edit details))
-      if open_call(scope, at, name, arguments) is some(opened) { details.add(opened) }
+      if open_call(scope, at, name, arguments) is some(opened) {
+        details.add(set_out_call(scope, at.for_call(), name, opened))
+      }
+
       "{name}({shown.join(", ")})"
     }
     :listed(_, size) => {
@@ -145,17 +149,40 @@ fn with_figures(scope: Scope, at: Position, expr: Expr, edit details: Text) -> T
   })
 }
 
-// Sets out the function's formula for a call that stands at `at`, unless the call stays shut.
-fn open_call(scope: Scope, at: Position, name: Str, arguments: [Expr]) -> Text? {
+// A call's unrounded arguments, and what the function's formula comes to with them.
+type Opened { values: List<Value>, outcome: Outcome }
+
+// Returns none if a call that stands at `at` stays shut.
+fn open_call(scope: Scope, at: Position, name: Text, arguments: List<Expr>) -> Opened? {
+  // An opened call has the very answer that it has in its formula, or none if it has none there.
+  claim if result is some(opened) {
+    if scope.value(:call(name, arguments)) returns answer {
+      opened.outcome is :known(known) and known == answer
+    }
+  }
+
+  claim if result is some(opened) {
+    if scope.value(:call(name, arguments)) fails _ { opened.outcome is :unknown(_) }
+  }
+
+  // No figure is rounded, or made up for an argument that has no answer.
+  claim if result is some(opened) {
+    opened.values.size == arguments.size and every index, argument in arguments {
+      scope.value(argument) returns found and opened.values[index] == found
+    }
+  }
+
   if at.opened_calls >= max_opened_calls { return none }
   values = arguments.map(argument => scope.value(argument)) catch _ { return none }
-  inside = Scope { ..scope, arguments: values }
-  body = scope.field.rules.library.definition(name).body.expr
-  outcome = inside.outcome(body)
+  outcome = Scope { ..scope, arguments: values }.outcome(scope.body(name))
   if at.is_size_tried and outcome is :known(:number(_)) { return none }
+  Opened { values, outcome }
+}
 
-  heading = "{name}({values.map(value => value.written()).join(", ")}): "
-  set_out(inside, at.for_call(), heading, body, outcome)
+fn set_out_call(scope: Scope, at: Position, name: Str, opened: Opened) -> Text {
+  heading = "{name}({opened.values.map(it => it.written()).join(", ")}): "
+  inside = Scope { ..scope, arguments: opened.values }
+  set_out(inside, at, heading, scope.body(name), opened.outcome)
 }
 
 // Shows the sizes from the smallest up, as far as the first that isn't ruled out.

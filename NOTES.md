@@ -13,18 +13,29 @@ None.
 6. A plan is only accepted if all of its pipes drain to its one outlet.
 7. An opened call ends in the very answer that the call has in its formula, even where its arguments
    are shown rounded.
+8. The packs bought for a material never hold less than its need, and no mix that holds enough is
+   cheaper.
+9. A `TOTAL` is exactly the sum of the packs' lines, and is only given when every material of every
+   pipe is covered.
 
 ## Other rules
 - The program has no units, so the formulas decide whether a length is in metres or in feet.
-- Names are matched exactly, capitals included. Spaces around a plan's cell don't count, even
-  no-break ones.
-- Both files are UTF-8, and their lines end with LF or CR LF. The rules are refused if any other
-  line break stands inside a line, even in a comment.
+- Names are matched exactly, capitals included. Spaces around a cell of a plan or a price list don't
+  count, even no-break ones. So a material whose label is blank, or has a space at either end, has
+  `no price` until the rules are mended.
+- All three files are UTF-8, and their lines end with LF or CR LF. The rules are refused if any
+  other line break stands inside a line, even in a comment.
 - A remark may have several lines, unless one has a kind's name where a row would. That's refused,
-  as a pipe that's caught between stray quote marks.
+  as a pipe that's caught between stray quote marks. In a price list, so is a line that has numbers
+  where a row has `holds` and `price`.
+- A plan or a price list may have blank rows, rows with only remarks, and empty columns with no
+  heading. A price list needs its heading, even if it has no rows.
+- A price list's numbers are written as a plan's are, so `6.10` and `2E2` will do. They're never
+  rounded.
 - A catalog's cells have spaces between them, and a minus sign has none after it.
 - A plan is refused if it has a column that no kind takes, or a value that its pipe's kind doesn't.
 - Only the first mistake in a file is reported, and only one circle. A circle stops `explain` too.
+  `quote` reads the rules, the plan and the price list in that order, before it looks for a circle.
 - A circle through the side of an `if` that isn't taken is still a circle.
 - A value in the plan replaces that input's formula at that pipe, so it can break a circle.
 - A kind that others are `like` may read attributes that only they define. No pipe can then be of it.
@@ -56,3 +67,5 @@ None.
 - An opened call or a size tried stands two spaces further in than the line that holds it. They come
   from left to right, with what's in an argument before its call, and as often as they're written.
 - The side of an `if` that isn't taken is shown as `...`, and a setting only by its value.
+- A need below zero is rounded up too, so -4.55 is shown as -4.5, and -0.05 as 0.
+- The limit of 1,000,000 is on a material's need. The packs that are bought may hold more.

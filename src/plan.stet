@@ -1,10 +1,9 @@
 // The field plan: a CSV file with a row for each pipe.
-import csv
 import unicode
 import ./mistake { Mistake }
 import ./number
+import ./rows { Row }
 import ./rules { Attribute, Rules }
-import ./source
 import ./tree { Tree }
 import ./value { Value }
 
@@ -18,8 +17,6 @@ pub data Pipe {
 }
 
 const layout_columns: List<Text> = ["pipe", "kind", "into"]
-
-data Row { cells: Map<Text, Text>, line: Int }  // Blank cells are left out.
 
 pub fn read(text: Str, rules: Rules) -> Plan {
   var pipes = List<Pipe>(), targets = List<Text?>(), numbers = Map<Text, Size>()
@@ -37,9 +34,7 @@ pub fn read(text: Str, rules: Rules) -> Plan {
     numbers[pipe.name] = pipes.size
     targets.push(row.cells.get("into"))
     pipes.push(pipe)
-  }) catch csv.ParseError(error) {
-    fail Mistake { line: error.line, message: "{error.kind.message()}" }
-  }
+  })
 
   var below = List<Size?>()
   for at, pipe in pipes {
@@ -60,50 +55,21 @@ pub fn read(text: Str, rules: Rules) -> Plan {
 
 pub fn Plan.find_pipe(self, name: Str) -> Size? { @pipes.find_where(pipe => pipe.name == name) }
 
-fn Row.mistake(self, take message: Text) -> Mistake { Mistake { line: @line, message } }
-
 fn for_each_row(text: Str, rules: Rules, handle: fn(Row) fails Mistake) {
-  var reader = csv.reader(text, ',')
-  if not reader.next() { return }
-  columns: List<Text> = reader.row.map(name => Text(unicode.trim(name)))
-  check_columns(columns, rules, reader.line)
-  kind_column = columns.find("kind") else panic("the heading was checked")
-
-  while reader.next() {
-    var row = Row { cells: Map(), line: reader.line }
-    if reader.row.all(cell => unicode.trim(cell).is_empty()) { continue }
-    if reader.row.size != columns.size {
-      fail row.mistake(
-        "this row has {reader.row.size.with_noun("cell", "cells")}, but the heading has {columns.size}"
-      )
-    }
-
-    if hides_a_pipe(reader.row, kind_column, rules) {
-      fail row.mistake("a quote that opens here takes in another pipe's row")
-    }
-
-    for at, column in columns {
-      cell = unicode.trim(reader.row[at])
-      if cell.is_empty() or is_remark(column) { continue }
-      if column.is_empty() { fail row.mistake("column {at + 1} has no heading") }
-      if source.has_control_character(cell) {
-        fail row.mistake("there's a control character under {column}")
-      }
-
-      row.cells[column] = cell
-    }
-
-    if not row.cells.is_empty() { handle(row) }
-  }
+  var reader = rows.open(text) else return
+  reader.check_heading(layout_columns, column => objection(column, rules))
+  kind_column = reader.position("kind")
+  reader.for_each("pipe", cells => hides_a_pipe(cells, kind_column, rules), handle)
 }
 
-fn is_remark(column: Str) -> Bool { column.starts_with("#") }
+// An unknown column is refused, since a misspelled one would silently leave a default in force.
+fn objection(column: Str, rules: Rules) -> Text? {
+  if rules.kinds.any(kind => kind.attribute(column)?.input is not none) { return none }
+  "no kind of pipe has an input called {column}"
+}
 
-// Two stray quote marks, such as ditto marks, make one remark of all the lines between them. A
-// pipe's line gives itself away by having a kind in the right column.
+// A pipe's line that's caught in a remark gives itself away by having a kind in the right column.
 fn hides_a_pipe(cells: [Text], kind_column: Size, rules: Rules) -> Bool {
-  if not cells.any(cell => cell.has('\n')) { return false }
-
   var without_own_kind = copy cells
   without_own_kind[kind_column] = ""
   without_own_kind.join(",")
@@ -112,28 +78,6 @@ fn hides_a_pipe(cells: [Text], kind_column: Size, rules: Rules) -> Bool {
       line => line.split(',').get(kind_column) is some(name)
         and rules.find_kind(unicode.trim(name)) is not none
     )
-}
-
-// An unknown column is refused, since a misspelled one would silently leave a default in force.
-fn check_columns(columns: [Text], rules: Rules, line: Int) {
-  for column in layout_columns {
-    if not columns.has(column) {
-      fail Mistake { line, message: "the heading has no column called {column}" }
-    }
-  }
-
-  for at, column in columns {
-    if column.is_empty() or is_remark(column) { continue }
-    if columns[..at].has(column) {
-      fail Mistake { line, message: "there are two columns called {column}" }
-    }
-
-    is_input = rules.kinds.any(kind => kind.attribute(column)?.input is not none)
-    if not is_input and not layout_columns.has(column) {
-      message = "no kind of pipe has an input called {column} (a column of remarks begins with #)"
-      fail Mistake { line, message }
-    }
-  }
 }
 
 fn read_pipe(row: Row, rules: Rules) -> Pipe {

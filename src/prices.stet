@@ -1,0 +1,78 @@
+// The supplier's price list: a CSV file with a row for each pack.
+import decimal
+import unicode
+import ./mistake { Mistake }
+import ./rows { Row }
+
+// Quantities are counted in tenths of their unit, and money in cents.
+pub type Holds = Int where 1 <= it <= 100_000
+pub type Price = Int where 0 <= it <= 100_000_000
+
+pub data Pack { name: Text, holds: Holds, price: Price }
+
+pub type Prices { by_material: Map<(Text, Text), List<Pack>> }
+
+const columns: List<Text> = ["material", "unit", "pack", "holds", "price"]
+
+pub fn read(text: Str) -> Prices {
+  var reader = rows.open(text)
+    else fail Mistake { line: 1, message: "the price list has no heading" }
+  reader.check_heading(columns, column => "a price list has no column called {column}")
+  (holds_at, price_at) = (reader.position("holds"), reader.position("price"))
+
+  var prices = Prices { by_material: Map() }, lines = Map<(Text, Text, Text), Int>()
+  reader.for_each(
+    "pack",
+    cells => hides_a_pack(cells, holds_at, price_at),
+    row => {
+      label = filled(row, "material")
+      unit: Text = row.cells.get("unit") else ""
+      pack = read_pack(row)
+      if lines.get((label, unit, pack.name)) is some(first) {
+        fail row.mistake("the pack {pack.name} of {label} is already on line {first}")
+      }
+
+      lines[(label, unit, pack.name)] = row.line
+      prices.by_material.get_or_insert((label, unit), []).push(pack)
+    },
+  )
+
+  prices
+}
+
+// Returns a material's packs, in the order that they're listed.
+pub fn Prices.packs(self, label: Text, unit: Text) -> [Pack] {
+  @by_material.get((label, unit)) else []
+}
+
+fn filled(row: Row, column: Str) -> Text {
+  row.cells.get(column) else fail row.mistake("this row has nothing under {column}")
+}
+
+fn read_pack(row: Row) -> Pack {
+  (name, holds, price) = (filled(row, "pack"), filled(row, "holds"), filled(row, "price"))
+  Pack {
+    name,
+    holds: read_holds(holds) else fail row.mistake(
+      "this pack holds \"{holds}\", which isn't a multiple of 0.1 from 0.1 to 10,000"
+    ),
+    price: read_price(price) else fail row.mistake(
+      "the price is \"{price}\", which isn't from 0 to 1,000,000 with no fraction of a cent"
+    ),
+  }
+}
+
+fn read_holds(cell: Str) -> Holds? { Holds.of(try decimal.read(cell, 1)) }
+fn read_price(cell: Str) -> Price? { Price.of(try decimal.read(cell, 2)) }
+
+// A pack's line that's caught in a remark gives itself away by having numbers in the right columns.
+fn hides_a_pack(cells: [Text], holds_at: Size, price_at: Size) -> Bool {
+  // A comma in one of the row's own cells would shift the columns.
+  var typed = cells.map(cell => if cell.has('\n') { cell } else { cell.replace(",", " ") })
+  typed[holds_at] = ""
+  typed.join(",").lines().any(line => has_number(line, holds_at) and has_number(line, price_at))
+}
+
+fn has_number(line: Str, column: Size) -> Bool {
+  line.split(',').get(column) is some(cell) and decimal.split(unicode.trim(cell)) is not none
+}

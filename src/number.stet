@@ -82,6 +82,11 @@ pub fn Number.rounded(self, rounding: Round) -> Number {
   from_units(wholes.checked_mul(one))
 }
 
+// Takes the number at 9 places, and counts the tenths that it takes to reach it.
+pub fn Number.tenths_up(self) -> Int {
+  Int(@billionths().div_round(billion / 10, :ceiling) else never)
+}
+
 // A whole, positive power is as exact as multiplying. Any other is good to 14 significant digits.
 pub fn Number.to_power(self, exponent: Number) -> Number {
   if @is_zero() and exponent.is_negative() { fail Undefined.division_by_zero }

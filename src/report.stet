@@ -12,6 +12,14 @@ import ./workings { Reach }
 
 pub data Report { text: Text, is_sound: Bool }
 
+// What a report has to say about a field, before it's laid out.
+pub type Assessment {
+  pub readonly bill: Bill,
+  pub readonly last_line: Text,
+  pub readonly is_sound: Bool,
+  findings: Findings,
+}
+
 // What needs the reader's attention. Each entry is one or more whole lines.
 type Findings {
   passed_count: Int = 0,
@@ -22,6 +30,26 @@ type Findings {
 }
 
 pub fn write(sheet: Sheet) -> Report {
+  claim result.is_sound == assess(sheet).is_sound
+
+  assessed = assess(sheet)
+  sections: List<Text> = [
+    pipe_table(sheet),
+    materials_table(assessed.bill),
+    section("FAILED CHECKS", assessed.findings.failed.join("\n")),
+    section("COULDN'T BE WORKED OUT", assessed.findings.problems.join("\n")),
+    section("LEFT OPEN", assessed.findings.held_up.join("")),
+    assessed.last_line,
+  ]
+  Report {
+    text: sections.filter(text => not text.is_empty()).join("\n"),
+    is_sound: assessed.is_sound,
+  }
+}
+
+pub fn assess(sheet: Sheet) -> Assessment {
+  claim identical(result.bill, materials.add_up(sheet))
+
   // A report is never sound while a figure is unknown, a check hasn't passed or the bill is short.
   claim if result.is_sound {
     every cell in 0..sheet.field.cell_count() { sheet.outcome(cell) is :known(_) }
@@ -67,18 +95,12 @@ pub fn write(sheet: Sheet) -> Report {
   bill = materials.add_up(sheet)
   findings.add_bill(sheet, bill)
 
-  sections: List<Text> = [
-    pipe_table(sheet),
-    materials_table(bill),
-    section("FAILED CHECKS", findings.failed.join("\n")),
-    section("COULDN'T BE WORKED OUT", findings.problems.join("\n")),
-    section("LEFT OPEN", findings.held_up.join("")),
-    findings.summary(sheet.field.pipe_count()),
-  ]
-  Report {
-    text: sections.filter(text => not text.is_empty()).join("\n"),
+  Assessment {
+    bill,
+    last_line: findings.summary(sheet.field.pipe_count()),
     is_sound: findings.is_empty()
       and every cell in 0..sheet.field.cell_count() { sheet.outcome(cell) is :known(_) },
+    findings,
   }
 }
 

@@ -1,10 +1,12 @@
-// The command: it reads the two files, and prints what the other modules make of them.
+// The command: it reads the files, and prints what the other modules make of them.
 import cli
 import io
 import ./circle
 import ./field { Cell, Field }
 import ./mistake { Mistake }
 import ./plan
+import ./prices { Prices }
+import ./quote
 import ./report { Report }
 import ./rules
 import ./sheet { Sheet }
@@ -16,6 +18,8 @@ type Command =
   | report(rules: cli.File, plan: cli.File)  // print sizes, depths, materials and failed checks
   // show how one figure came about
   | explain(rules: cli.File, plan: cli.File, pipe: Text, attribute: Text, Explain)
+  // order the materials in whole packs, and price the job
+  | quote(rules: cli.File, plan: cli.File, prices: cli.File)
 
 data Explain {
   all: Bool,  // follow the workings into other pipes too
@@ -26,7 +30,7 @@ Explain is cli.Cli
 
 table Exit    | code: u8 {
   sound       | 0
-  unsound     | 1  // A check failed, or something couldn't be worked out.
+  unsound     | 1  // A check failed, something couldn't be worked out, or a quote has no total.
   refused     | 2
   output_lost | 3
 }
@@ -48,6 +52,10 @@ fn load(rules_file: cli.File, plan_file: cli.File) -> Field {
   Field.new(known, laid)
 }
 
+fn load_prices(file: cli.File) -> Prices {
+  prices.read(read_text(file)) catch Mistake(e) { fail refuse(file, e) }
+}
+
 fn work_out(field: Field) -> Sheet {
   Sheet.new(field) catch found { fail Refusal { message: circle.describe(field, found) } }
 }
@@ -67,6 +75,11 @@ fn run(command: Command) -> Report {
       laid = load(rules_file, plan_file)
       cell = find_cell(laid, pipe, attribute)
       report.explain(work_out(laid), cell, if options.all { :whole_field } else { :this_pipe })
+    }
+    :quote(rules_file, plan_file, prices_file) => {
+      laid = load(rules_file, plan_file)
+      listed = load_prices(prices_file)
+      quote.write(work_out(laid), listed)
     }
   }
 }

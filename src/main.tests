@@ -689,3 +689,15 @@ test "a quote ends as a report does, for a mistake, a circle or a closed pipe" w
     expect stopped.exit_code == 2 and stopped == run_command("report rules plan")
   })
 }
+
+const example_prices: [u8] = embed "../examples/prices.csv"
+const example_quote: [u8] = embed "../examples/quote.txt"
+
+test "the example gives the quote that's kept beside it" with scenarios {
+  expect_quote(
+    example_rules.utf8_lossy(),
+    example_plan.utf8_lossy(),
+    example_prices.utf8_lossy(),
+    CommandResult { exit_code: 1, stdout: example_quote.utf8_lossy() },
+  )
+}

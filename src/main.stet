@@ -92,8 +92,12 @@ fn stop(exit: Exit, message: Str) -> u8 {
 fn main() -> u8 {
   claim every report.write returned written { written.is_sound or result != 0 }
   claim every report.write returned written { not written.is_sound or result is 0 | 3 }
-  claim if report.write never called {
+  claim if report.write never called and quote.write never called {
     every report.explain returned written { written.is_sound or result != 0 }
+  }
+
+  claim every quote.write returned written {
+    if written.is_sound { result is 0 | 3 } else { result is 1 | 3 }
   }
 
   options = cli.read<Options>("drains") catch e { return cli.report(e) }

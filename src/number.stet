@@ -84,7 +84,15 @@ pub fn Number.rounded(self, rounding: Round) -> Number {
 
 // Takes the number at 9 places, and counts the tenths that it takes to reach it.
 pub fn Number.tenths_up(self) -> Int {
+  claim @is_within(result) and not @is_within(result - 1)
+
   Int(@billionths().div_round(billion / 10, :ceiling) else never)
+}
+
+// At 9 places, with a half rounded away from zero, the number is at most this many tenths.
+pub spec fn Number.is_within(self, tenths: Int) -> Bool {
+  over = @units - tenths * 100_000_000_000_000_000
+  over < 500_000_000 or (over == 500_000_000 and @units < 0)
 }
 
 // A whole, positive power is as exact as multiplying. Any other is good to 14 significant digits.

@@ -1,5 +1,6 @@
 // The order for a whole field, with its total.
 import decimal
+import ./materials
 import ./mix { Lot }
 import ./order { Item, Order }
 import ./prices { Prices }
@@ -7,6 +8,9 @@ import ./report { Report }
 import ./sheet { Sheet }
 
 pub fn write(sheet: Sheet, prices: Prices) -> Report {
+  claim result.is_sound
+    == (Order.new(materials.add_up(sheet), prices).is_complete and report.assess(sheet).is_sound)
+
   assessed = report.assess(sheet)
   order = Order.new(assessed.bill, prices)
   items = order.items.map(item => item_lines(item)).join("")
@@ -21,6 +25,8 @@ fn heading(order: Order) -> Text {
 }
 
 fn total_line(order: Order) -> Text {
+  claim result.starts_with("TOTAL") == order.is_complete
+
   if order.is_complete {
     "TOTAL {money(order.cost)}"
   } else {

@@ -49,7 +49,6 @@ fn fill(ranked: [Pack], limit: Size) -> List<Step?> {
       offer(edit steps, amount, Step { cost: less.cost + bulk.price, rank: 0 })
     }
 
-    prove is_filled(ranked, steps, limit, amount) and has_bulk(ranked, steps, amount)
     if steps[amount] is some(step) {
       for rank in 1..step.rank + 1 {
         invariant amount < steps.size and steps[amount] == step

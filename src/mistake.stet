@@ -1,2 +1,2 @@
-// Something that's wrong in a rules file or a plan. Lines count from 1.
+// Something that's wrong in a rules file, a plan or a price list. Lines count from 1.
 pub data Mistake { line: Int, message: Text }

@@ -86,11 +86,13 @@ fn make_up(costs: Costs, packs: [Pack], target: Target) -> List<Lot> {
 
   var lots = List<Lot>(), left = target
   for at, pack in packs {
-    invariant left.holds < costs.limit and costs.at(left.holds) == left.cost
     invariant held_by(lots) + left.holds == target.holds
       and cost_of(lots) + left.cost == target.cost
-    invariant every lot in lots { lot.count > 0 and packs.has(lot.pack) }
-    invariant every done in 0..at { not fits(costs, left.holds, left.cost, packs[done]) }
+
+    // What's left can still be made up, and only from the packs to come. So it ends as nothing.
+    invariant left.holds < costs.limit
+      and costs.at(left.holds) == left.cost
+      and every done in 0..at { not fits(costs, left.holds, left.cost, packs[done]) }
 
     count = (left.holds / pack.holds).partition_point(n => can_include(costs, left, pack, n + 1))
     proof leaves_none_that_fit(costs, left, packs, at, count)

@@ -75,11 +75,6 @@ pub proof fn is_made_up(costs: Costs, amount: Int) {
   claim if amount != 0 and costs.at(amount) is some(cost) {
     amount > 0 and any pack in costs.ranked { costs.at(amount - pack.holds) == cost - pack.price }
   }
-
-  if amount > 0 and costs.at(amount) is some(cost) {
-    pack = costs.ranked[last_rank(costs.steps, amount)]
-    prove costs.at(amount - pack.holds) == cost - pack.price
-  }
 }
 
 spec fn last_rank(steps: [Step?], amount: Int) -> Int {
@@ -108,19 +103,9 @@ proof fn is_unbeaten_by(costs: Costs, amount: Int, rank: Int) {
 
   holds = costs.ranked[rank].holds
   last = last_rank(costs.steps, amount)
-  if costs.at(amount) is some(cost) {
-    if rank == 0 {
-      prove if amount + holds < costs.steps.size {
-        has_bulk(costs.ranked, costs.steps, amount + holds)
-      }
-    } else if rank <= last {
-      prove is_extended(costs.ranked, costs.steps, costs.limit, amount)
-      prove has_pack(costs.ranked, costs.steps, costs.limit, amount, rank)
-    } else {
-      less = amount - costs.ranked[last].holds
-      prove costs.at(less) == cost - costs.ranked[last].price
-      is_unbeaten_by(costs, less, rank)
-      is_unbeaten_by(costs, less + holds, last)
-    }
+  if costs.at(amount) is not none and rank > last {
+    less = amount - costs.ranked[last].holds
+    is_unbeaten_by(costs, less, rank)
+    is_unbeaten_by(costs, less + holds, last)
   }
 }

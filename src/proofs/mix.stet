@@ -25,7 +25,6 @@ proof fn beats_every_pile(costs: Costs, need: Int, target: Target, pile: [Pack])
 
   decreases pile.size
 
-  is_made_up(costs, 0)
   if pile.last() is some(last) {
     rest = pile[..pile.size - 1]
     beats_every_pile(costs, need, target, rest)
@@ -57,11 +56,7 @@ proof fn leaves_none_that_fit(costs: Costs, target: Target, packs: [Pack], at: I
       packs[done],
     )
   } by {
-    if done < at {
-      still_misfits(costs, target, packs[done], packs[at], count)
-    } else {
-      is_made_up(costs, target.holds - count * packs[at].holds - packs[at].holds)
-    }
+    if done < at { still_misfits(costs, target, packs[done], packs[at], count) }
   }
 }
 

@@ -1,7 +1,8 @@
 # Notes
 
 ## Open questions about the spec
-None.
+- Should a label that has a space at either end, as `"tile {sock}"` may, match a pack without it?
+  Labels have to match exactly and a cell's spaces don't count, so for now it has `no price`.
 
 ## Rules that must always hold
 1. Each attribute of each pipe is computed at most once, and only after all that its formula reads.
@@ -21,8 +22,7 @@ None.
 ## Other rules
 - The program has no units, so the formulas decide whether a length is in metres or in feet.
 - Names are matched exactly, capitals included. Spaces around a cell of a plan or a price list don't
-  count, even no-break ones. So a material whose label is blank, or has a space at either end, has
-  `no price` until the rules are mended.
+  count, even no-break ones.
 - All three files are UTF-8, and their lines end with LF or CR LF. The rules are refused if any
   other line break stands inside a line, even in a comment.
 - A remark may have several lines, unless one has a kind's name where a row would. That's refused,

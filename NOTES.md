@@ -1,8 +1,9 @@
 # Notes
 
 ## Open questions about the spec
-- Should a label that has a space at either end, as `"tile {sock}"` may, match a pack without it?
-  Labels have to match exactly and a cell's spaces don't count, so for now it has `no price`.
+- How should `quote --csv` say that an order is incomplete? The ticket leaves out every line that
+  said so, and the sum of `cost` would then pass for the whole bid, against rule 5. So for now such
+  an order, and no other, ends with a row that begins `INCOMPLETE` and has `#N/A` as its cost.
 
 ## Rules that must always hold
 1. Each attribute of each pipe is computed at most once, and only after all that its formula reads.
@@ -18,11 +19,15 @@
    cheaper.
 9. A `TOTAL` is exactly the sum of the packs' lines, and is only given when every material of every
    pipe is covered.
+10. A pack's row, read back as CSV, has exactly the material, unit, name and figures that the plain
+    quote gives that pack.
 
 ## Other rules
 - The program has no units, so the formulas decide whether a length is in metres or in feet.
 - Names are matched exactly, capitals included. Spaces around a cell of a plan or a price list don't
-  count, even no-break ones.
+  count, even no-break ones. Nor do those at either end of a finished label.
+- `like` compares materials' names as they're written, so `"tile "` doesn't replace `"tile"`. The two
+  are added up. Messages give a material's name as it's written, too.
 - All three files are UTF-8, and their lines end with LF or CR LF. The rules are refused if any
   other line break stands inside a line, even in a comment.
 - A remark may have several lines, unless one has a kind's name where a row would. That's refused,
@@ -69,3 +74,5 @@
 - The side of an `if` that isn't taken is shown as `...`, and a setting only by its value.
 - A need below zero is rounded up too, so -4.55 is shown as -4.5, and -0.05 as 0.
 - The limit of 1,000,000 is on a material's need. The packs that are bought may hold more.
+- `quote --csv` quotes a cell only if it has a comma or a quote mark, and never alters one, even if
+  a spreadsheet would take it for a formula or a date.

@@ -666,6 +666,58 @@ test "a mistake in a row that the field doesn't need stops a quote" with scenari
   )
 }
 
+const socked_rules = """
+  kind lateral
+    input length
+    input sock as text = ""
+    material "\{sock} tile" in m = length
+
+  kind main
+    input length
+    material "tile " in m = length
+
+  show length
+  """
+
+const socked_plan = """
+  pipe,kind,into,length,sock
+  L1,lateral,M1,40,
+  L2,lateral,M1,50,socked
+  M1,main,,30,
+  """
+
+const socked_prices = """
+  material,unit,pack,holds,price
+  tile,m,coil,75,190
+  socked tile,m,coil,75,240
+  """
+
+test "labels that differ only by spaces at their ends are one material" with scenarios {
+  with_files(socked_rules, socked_plan, () => {
+    expect run_command("report rules plan") == CommandResult {
+      stdout: """
+        PIPES
+        pipe  kind     into      length
+        L1    lateral  M1            40
+        L2    lateral  M1            50
+        M1    main     (outlet)      30
+
+        MATERIALS
+        socked tile  50  m
+        tile         70  m
+
+        3 pipes. Checks: 0 passed, 0 failed.
+
+        """,
+    }
+
+    scenarios.write_file("prices", socked_prices)
+    quoted = run_command("quote rules plan prices")
+    expect quoted.exit_code == 0
+    expect quoted.stdout.contains("\ntile: need 70 m, spare 5 m\n  1 x coil at 190.00 = 190.00\n")
+  })
+}
+
 const no_packs = "material,unit,pack,holds,price"
 
 test "a field with no materials has a total of nothing" with scenarios {

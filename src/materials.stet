@@ -1,4 +1,5 @@
 // Measures the materials of the whole field.
+import unicode
 import ./bill { Amount, Bill, Entry, Label, Omission, Tally }
 import ./rules { Material }
 import ./sheet { Sheet }
@@ -116,5 +117,6 @@ fn measure(sheet: Sheet, pipe: Size, material: Material) -> Amount {
     }
   }
 
+  label.text = unicode.trim(label.text)
   :counted(label, quantity)
 }

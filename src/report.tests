@@ -86,6 +86,27 @@ test "materials are added up by label and unit, with the smaller sizes first" {
     """
 }
 
+test "spaces at either end of a finished label don't count, but those inside it do" {
+  space = each(" ", "  ", "\u{a0}", "\u{202f} \u{2007}")
+  written = reported("""
+    kind tile
+      input own
+      gap = "{space}"
+      material "end cap" = 1
+      material "{space}end cap" = 10
+      material "end cap\{gap}" = 100
+      material "\{gap} end  cap \{gap}" = 2
+      material "end cap{space}" in bags = 3
+    """)
+  expect written.findings().starts_with("""
+    MATERIALS
+    end cap   555
+    end  cap   10
+    end cap    15  bags
+
+    """)
+}
+
 test "a material only replaces its parent's if the unit is the same too" {
   written = reported("""
     kind base

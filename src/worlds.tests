@@ -17,11 +17,13 @@ pub data Kind {
   materials: Map<Material, Term> = Map(),
 }
 
-// Its label is "tile", after the figure of an attribute if it's `sized_by` one.
-pub data Material { sized_by: Text?, unit: Text }
+// Its label is "tile", after the figure of an attribute if it's `sized_by` one. Its title has
+// `padding` at each end, which is no part of the label.
+pub data Material { sized_by: Text?, unit: Text, padding: Text }
 
 pub fn Material.title(self) -> Text {
-  if @sized_by is some(name) { "\{{name}} tile" } else { "tile" }
+  size: Text = if @sized_by is some(name) { "\{{name}} " } else { "" }
+  "{@padding}{size}tile{@padding}"
 }
 
 pub data Pipe { kind: Int, into: Int?, given: Map<Text, Text> }
@@ -186,7 +188,8 @@ fn make_kind(edit rng: Rng, index: Int) -> Kind {
 
   for _ in 0..rng.below(3) {
     sized_by: Text? = if one_in(edit rng, 3) { none } else { pick(edit rng, ["own", "b"]) }
-    kind.materials[Material { sized_by, unit: pick(edit rng, ["m", "rolls"]) }] =
+    padding = pick(edit rng, ["", "", " ", "\u{a0}"])
+    kind.materials[Material { sized_by, unit: pick(edit rng, ["m", "rolls"]), padding }] =
       last.number(edit rng)
   }
 

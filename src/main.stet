@@ -19,14 +19,19 @@ type Command =
   // show how one figure came about
   | explain(rules: cli.File, plan: cli.File, pipe: Text, attribute: Text, Explain)
   // order the materials in whole packs, and price the job
-  | quote(rules: cli.File, plan: cli.File, prices: cli.File)
+  | quote(rules: cli.File, plan: cli.File, prices: cli.File, Quote)
 
 data Explain {
   all: Bool,  // follow the workings into other pipes too
 }
 
+data Quote {
+  csv: Bool,  // print a row for each kind of pack that's bought, for a spreadsheet
+}
+
 Options is cli.Cli { command as "COMMAND" }
 Explain is cli.Cli
+Quote is cli.Cli
 
 table Exit    | code: u8 {
   sound       | 0
@@ -76,10 +81,10 @@ fn run(command: Command) -> Report {
       cell = find_cell(laid, pipe, attribute)
       report.explain(work_out(laid), cell, if options.all { :whole_field } else { :this_pipe })
     }
-    :quote(rules_file, plan_file, prices_file) => {
+    :quote(rules_file, plan_file, prices_file, options) => {
       laid = load(rules_file, plan_file)
       listed = load_prices(prices_file)
-      quote.write(work_out(laid), listed)
+      quote.write(work_out(laid), listed, if options.csv { :csv } else { :plain })
     }
   }
 }

@@ -726,18 +726,19 @@ test "a field with no materials has a total of nothing" with scenarios {
 }
 
 test "a quote ends as a report does, for a mistake, a circle or a closed pipe" with scenarios {
+  command = each("quote rules plan prices", "quote rules plan prices --csv")
   with_files(gathering, () => {
-    expect run_command("quote rules plan prices") == refused(`"prices": no such file or folder`)
+    expect run_command(command) == refused(`"prices": no such file or folder`)
 
     scenarios.write_file("prices", no_packs)
-    process = start_command("quote rules plan prices")
+    process = start_command(command)
     process.close_output()
     expect process.wait_for_exit(1m) == 141
 
     (file, text) =
       each(("rules", "kind"), ("plan", "pipe"), ("rules", "kind tile\n  input own\n  x = x"))
     scenarios.write_file(file, text)
-    stopped = run_command("quote rules plan prices")
+    stopped = run_command(command)
     expect stopped.exit_code == 2 and stopped == run_command("report rules plan")
   })
 }
@@ -752,4 +753,150 @@ test "the example gives the quote that's kept beside it" with scenarios {
     example_prices.utf8_lossy(),
     CommandResult { exit_code: 1, stdout: example_quote.utf8_lossy() },
   )
+}
+
+// Runs `quote --csv` on these three files.
+fn expect_rows(rules_text: Str, plan_text: Str, prices_text: Str, expected: CommandResult) {
+  with_files(rules_text, plan_text, () => {
+    scenarios.write_file("prices", prices_text)
+    expect run_command("quote rules plan prices --csv") == expected
+  })
+}
+
+const lateral_rules = """
+  kind lateral
+    input length
+    check "short enough": length <= 500
+    material "100 mm tile" in m = length
+    material "end cap" = if branches == 0 then 1 else 0
+  """
+
+const lateral_plan = """
+  pipe,kind,into,length
+  L1,lateral,,260
+  L2,lateral,L1,380
+  L3,lateral,L1,360
+  """
+
+const lateral_prices = """
+  material,unit,pack,holds,price
+  100 mm tile,m,roll,900,1800
+  100 mm tile,m,coil,75,190
+  end cap,,each,1,3.25
+  """
+
+test "--csv gives a row for each kind of pack that's bought" with scenarios {
+  stdout = """
+    material,unit,pack,count,price,cost
+    100 mm tile,m,roll,1,1800.00,1800.00
+    100 mm tile,m,coil,2,190.00,380.00
+    end cap,,each,2,3.25,6.50
+
+    """
+  expect_rows(lateral_rules, lateral_plan, lateral_prices, CommandResult { stdout })
+}
+
+test "--csv has the plain quote's order" with scenarios {
+  formulas = """
+    kind main
+      input size
+      input length
+      material "\{size} mm tile" in m = length
+    """
+  pipes = "pipe,kind,into,size,length\nM1,main,,300,61\nM2,main,M1,100,42400\nM3,main,M1,75,700\n"
+  packs = """
+    material,unit,pack,holds,price
+    300 mm tile,m,stick,6.10,210.5
+    100 mm tile,m,coil,76.2,190
+    100 mm tile,m,roll,914.4,1850
+    75 mm tile,m,coil,75,190
+    75 mm tile,m,roll,900,1800
+    250 mm tile,m,stick,6.1,105
+    """
+  stdout = """
+    material,unit,pack,count,price,cost
+    75 mm tile,m,roll,1,1800.00,1800.00
+    100 mm tile,m,coil,5,190.00,950.00
+    100 mm tile,m,roll,46,1850.00,85100.00
+    300 mm tile,m,stick,10,210.50,2105.00
+
+    """
+  expect_rows(formulas, pipes, packs, CommandResult { stdout })
+}
+
+test "--csv quotes a cell only if it has a comma or a quote mark" with scenarios {
+  formulas = """
+    kind lateral
+      input length
+      material "4"" tile" in ft = length
+      material "cap, split" = 1
+      material "tape (2 in)" in ft = 3
+    """
+  pipes = "pipe,kind,into,length\nL1,lateral,,3000\nL2,lateral,L1,200\n"
+  packs = """
+    material,unit,pack,holds,price
+    "4"" tile",ft,"roll, 3,000 ft",3000,1850
+    "4"" tile",ft,250' coil,250,190
+    "cap, split",,\"\""each\"\"",1,3.25
+    "tape (2 in)",ft,"free roll",100,0
+    """
+  stdout = """
+    material,unit,pack,count,price,cost
+    "4"" tile",ft,"roll, 3,000 ft",1,1850.00,1850.00
+    "4"" tile",ft,250' coil,1,190.00,190.00
+    "cap, split",,\"\""each\"\"",2,3.25,6.50
+    tape (2 in),ft,free roll,1,0.00,0.00
+
+    """
+  expect_rows(formulas, pipes, packs, CommandResult { stdout })
+}
+
+test "--csv leaves any other name as it is" with scenarios {
+  name = each("=1+1", "-", "@home", "#4", "1/2", "007", "\\.", "a;b", "\u{feff}each", "bo\u{ee}te")
+  expect_rows(
+    "kind main\n  material \"{name}\" = 1",
+    "pipe,kind,into\nM1,main,",
+    "{no_packs}\n{name},,{name},1,2",
+    CommandResult { stdout: "material,unit,pack,count,price,cost\n{name},,{name},1,2.00,2.00\n" },
+  )
+}
+
+test "--csv exits with 1 for a failed check, and has no row for a deduction" with scenarios {
+  formulas = "{lateral_rules}\n  material \"gravel\" in t = -2\n"
+  pipes = "pipe,kind,into,length\nL1,lateral,,600\n"
+  stdout = """
+    material,unit,pack,count,price,cost
+    100 mm tile,m,coil,8,190.00,1520.00
+    end cap,,each,1,3.25,3.25
+
+    """
+  expect_rows(formulas, pipes, lateral_prices, CommandResult { exit_code: 1, stdout })
+}
+
+test "--csv gives only the heading if the job needs nothing" with scenarios {
+  formulas = "kind old\n  input length\n  material \"100 mm tile\" in m = 0 - length\n"
+  pipes = "pipe,kind,into,length\nL1,old,,40\n"
+  stdout = "material,unit,pack,count,price,cost\n"
+  expect_rows(formulas, pipes, lateral_prices, CommandResult { stdout })
+}
+
+test "--csv prints nothing if the price list has a mistake" with scenarios {
+  expect_rows(
+    lateral_rules,
+    lateral_plan,
+    lateral_prices.replace("3.25", "3.255"),
+    refused(
+      `prices:4: the price is "3.255", which isn't from 0 to 1,000,000 with no fraction of a cent`
+    ),
+  )
+}
+
+test "--csv has one row for labels that differ only by spaces at their ends" with scenarios {
+  stdout = """
+    material,unit,pack,count,price,cost
+    socked tile,m,coil,1,240.00,240.00
+    tile,m,coil,1,190.00,190.00
+
+    """
+  expect_rows(socked_rules, socked_plan, socked_prices, CommandResult { stdout })
 }

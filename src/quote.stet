@@ -7,17 +7,26 @@ import ./prices { Prices }
 import ./report { Report }
 import ./sheet { Sheet }
 
-pub fn write(sheet: Sheet, prices: Prices) -> Report {
+pub type Layout = plain | csv
+
+pub fn write(sheet: Sheet, prices: Prices, layout: Layout) -> Report {
   claim result.is_sound
     == (Order.new(materials.add_up(sheet), prices).is_complete and report.assess(sheet).is_sound)
 
   assessed = report.assess(sheet)
   order = Order.new(assessed.bill, prices)
-  items = order.items.map(item => item_lines(item)).join("")
   Report {
-    text: "{heading(order)}\n{items}\n{total_line(order)}\n\n{assessed.last_line}",
+    text: match layout {
+      :plain => "{plain_text(order)}\n{assessed.last_line}"
+      :csv => csv_text(order)
+    },
     is_sound: order.is_complete and assessed.is_sound,
   }
+}
+
+fn plain_text(order: Order) -> Text {
+  items = order.items.map(item => item_lines(item)).join("")
+  "{heading(order)}\n{items}\n{total_line(order)}\n"
 }
 
 fn heading(order: Order) -> Text {
@@ -49,6 +58,28 @@ fn item_lines(item: Item) -> Text {
 
 fn lot_line(lot: Lot) -> Text {
   "  {lot.count} x {lot.pack.name} at {money(lot.pack.price)} = {money(lot.cost())}\n"
+}
+
+fn csv_text(order: Order) -> Text {
+  var text = "material,unit,pack,count,price,cost\n"
+  for item in order.items {
+    :bought(lots, _) = item.supply else continue
+    for lot in lots { text.add(csv_row(lot_cells(item, lot))) }
+  }
+
+  text
+}
+
+fn lot_cells(item: Item, lot: Lot) -> List<Text> {
+  [item.label, item.unit, lot.pack.name, "{lot.count}", money(lot.pack.price), money(lot.cost())]
+}
+
+fn csv_row(cells: [Text]) -> Text { "{cells.map(cell => csv_cell(cell)).join(",")}\n" }
+
+// The csv library would also quote a name that begins with a byte-order mark. No cell has a line
+// break, since the price list refuses one.
+fn csv_cell(cell: Str) -> Text {
+  if cell.has(',') or cell.has('"') { "\"{cell.replace("\"", "\"\"")}\"" } else { cell }
 }
 
 fn quantity(tenths: Int) -> Text { decimal.text(tenths, 1).without_trailing_zeros() }

@@ -900,3 +900,32 @@ test "--csv has one row for labels that differ only by spaces at their ends" wit
     """
   expect_rows(socked_rules, socked_plan, socked_prices, CommandResult { stdout })
 }
+
+const incomplete_row = "INCOMPLETE (run without --csv to see why),,,,,#N/A\n"
+
+test "--csv orders the rest of an incomplete order, and says that it's short" with scenarios {
+  trouble = each(
+    `"riser" = 1`,                 // no price
+    `"100 mm tile" = 1`,           // no price in this unit
+    `"wire" in m = 400000`,        // over the limit
+    `"stone" in t = 10 ^ 15`,      // too large to add up
+    `"tee" = 1 / 0`,               // left out, with no line of its own
+    `"{1 / 0} mm tile" in m = 1`,  // left out for its label
+  )
+
+  stdout = """
+    material,unit,pack,count,price,cost
+    100 mm tile,m,roll,1,1800.00,1800.00
+    100 mm tile,m,coil,2,190.00,380.00
+    end cap,,each,2,3.25,6.50
+    {incomplete_row}
+    """
+  formulas = "{lateral_rules}\n  material {trouble}"
+  expect_rows(formulas, lateral_plan, lateral_prices, CommandResult { exit_code: 1, stdout })
+}
+
+test "with --csv, a job that has no prices doesn't look like one that needs nothing"
+    with scenarios {
+  stdout = "material,unit,pack,count,price,cost\n{incomplete_row}"
+  expect_rows(lateral_rules, lateral_plan, no_packs, CommandResult { exit_code: 1, stdout })
+}

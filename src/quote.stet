@@ -60,6 +60,9 @@ fn lot_line(lot: Lot) -> Text {
   "  {lot.count} x {lot.pack.name} at {money(lot.pack.price)} = {money(lot.cost())}\n"
 }
 
+// A spreadsheet would count a blank or a word as 0, but it reads #N/A as a figure that's missing.
+const incomplete_row = "INCOMPLETE (run without --csv to see why),,,,,#N/A\n"
+
 fn csv_text(order: Order) -> Text {
   var text = "material,unit,pack,count,price,cost\n"
   for item in order.items {
@@ -67,6 +70,7 @@ fn csv_text(order: Order) -> Text {
     for lot in lots { text.add(csv_row(lot_cells(item, lot))) }
   }
 
+  if not order.is_complete { text.add(incomplete_row) }
   text
 }
 

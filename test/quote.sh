@@ -24,6 +24,9 @@ expect_lines() { [ "$(grep -cxF -- "$2" out)" = "$1" ]; }
 quote 100000 1000000 'pack("bit", 0.1, 999999.99)'
 expect_lines 100000 '  10000000 x bit at 999999.99 = 9999999900000.00'
 expect_lines 1 'TOTAL 999999990000000000.00'
+"$PROGRAM" quote rules plan prices --csv > out
+[ "$(grep -cx 'P[0-9]*,m,bit,10000000,999999.99,9999999900000.00' out)" = 100000 ]
+[ "$(wc -l < out)" -eq 100001 ]
 
 # These two are so alike that the search can't stop short of the need.
 quote 20 999996.3 'pack("long", 10000, 10000); pack("short", 9999.9, 9999.91)'

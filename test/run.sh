@@ -29,6 +29,10 @@ expect_text err 'no such file or folder'
 if [ -w /dev/full ]; then
   expect_exit 3 sh -c '"$PROGRAM" report rules plan > /dev/full'
   expect_text err 'the output is incomplete'
+
+  echo material,unit,pack,holds,price > prices
+  expect_exit 3 sh -c '"$PROGRAM" quote rules plan prices --csv > /dev/full'
+  expect_text err 'the output is incomplete'
 fi
 
 expect_exit 0 "$PROGRAM" --help

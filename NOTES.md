@@ -26,8 +26,8 @@
 - The program has no units, so the formulas decide whether a length is in metres or in feet.
 - Names are matched exactly, capitals included. Spaces around a cell of a plan or a price list don't
   count, even no-break ones. Nor do those at either end of a finished label.
-- `like` compares materials' names as they're written, so `"tile "` doesn't replace `"tile"`. The two
-  are added up. Messages give a material's name as it's written, too.
+- `like` compares materials' names as they're written, so `"tile "` doesn't replace `"tile"`. The
+  two are added up. Messages give a material's name as it's written, too.
 - All three files are UTF-8, and their lines end with LF or CR LF. The rules are refused if any
   other line break stands inside a line, even in a comment.
 - A remark may have several lines, unless one has a kind's name where a row would. That's refused,

@@ -1,4 +1,7 @@
 // The order for a whole field, with its total.
+part proofs/quote
+
+import csv
 import decimal
 import ./materials
 import ./mix { Lot }
@@ -12,6 +15,11 @@ pub type Layout = plain | csv
 pub fn write(sheet: Sheet, prices: Prices, layout: Layout) -> Report {
   claim result.is_sound
     == (Order.new(materials.add_up(sheet), prices).is_complete and report.assess(sheet).is_sound)
+
+  // Rows that leave something out say so.
+  claim if layout is :csv and not Order.new(materials.add_up(sheet), prices).is_complete {
+    result.text.ends_with(incomplete_row)
+  }
 
   assessed = report.assess(sheet)
   order = Order.new(assessed.bill, prices)
@@ -75,15 +83,39 @@ fn csv_text(order: Order) -> Text {
 }
 
 fn lot_cells(item: Item, lot: Lot) -> List<Text> {
+  // They're the item's material and unit, and just what the plain quote says of the pack.
+  claim result.size == 6 and result[0] == item.label and result[1] == item.unit
+  claim lot_line(lot) == "  {result[3]} x {result[2]} at {result[4]} = {result[5]}\n"
+
   [item.label, item.unit, lot.pack.name, "{lot.count}", money(lot.pack.price), money(lot.cost())]
 }
 
-fn csv_row(cells: [Text]) -> Text { "{cells.map(cell => csv_cell(cell)).join(",")}\n" }
+fn csv_row(cells: [Text]) -> Text {
+  // The row reads back as these very cells.
+  claim if cells.size > 1 and every cell in cells { is_ordinary(cell) } {
+    csv.is_next_row(cells, result, ',', true)
+  }
+
+  row = "{cells.map(cell => csv_cell(cell)).join(",")}\n"
+  prove if cells.size > 1 and every cell in cells { is_ordinary(cell) } {
+    csv.is_next_row(cells, row, ',', true)
+  } by {
+    prove row == csv.format_row(cells, cells.size, ',') + "\n"
+    csv.row_round_trip(cells, ',', "\n", "", true)
+  }
+
+  row
+}
 
 // The csv library would also quote a name that begins with a byte-order mark. No cell has a line
 // break, since the price list refuses one.
 fn csv_cell(cell: Str) -> Text {
-  if cell.has(',') or cell.has('"') { "\"{cell.replace("\"", "\"\"")}\"" } else { cell }
+  claim if is_ordinary(cell) { result == csv.format_cell(cell, false, ',') }
+
+  if not cell.has(',') and not cell.has('"') { return cell }
+  proof replace_doubles(cell)
+  proof format_doubles(cell)
+  "\"{cell.replace("\"", "\"\"")}\""
 }
 
 fn quantity(tenths: Int) -> Text { decimal.text(tenths, 1).without_trailing_zeros() }

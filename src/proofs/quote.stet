@@ -18,8 +18,6 @@ proof fn replace_doubles(cell: [u8]) {
     replace_doubles(cell[at + 1..])
     leaves_alone(cell[..at])
     prove cell == cell[..at] + ['"'] + cell[at + 1..]
-  } else {
-    leaves_alone(cell)
   }
 }
 

@@ -929,3 +929,50 @@ test "with --csv, a job that has no prices doesn't look like one that needs noth
   stdout = "material,unit,pack,count,price,cost\n{incomplete_row}"
   expect_rows(lateral_rules, lateral_plan, no_packs, CommandResult { exit_code: 1, stdout })
 }
+
+const tile_rules = """
+  kind main
+    input length
+    total = length + sum(above.total)
+    material "tile" in m = length
+  kind lateral like main
+  """
+
+const one_main = "pipe,kind,into,length\nM1,main,,900\n"
+const unclosed = "a quote isn't closed on this line, and a cell has to be on one line"
+
+fn expect_report(rules_text: Str, plan_text: Str, expected: CommandResult) {
+  with_files(rules_text, plan_text, () => { expect run_command("report rules plan") == expected })
+}
+
+test "ditto marks don't lose a pipe, whatever the cells before them" with scenarios {
+  pipes = """
+    pipe,# note,kind,into,length
+    M1,,main,,100
+    L1,wet,lateral,M1,200
+    "L2, north",",lateral,M1,380
+    L3,",lateral,M1,360
+
+    """
+  expect_report(tile_rules, pipes, refused("plan:4: {unclosed}"))
+}
+
+test "an unclosed remark in the heading doesn't lose a pack" with scenarios {
+  packs = """
+    material,unit,pack,holds,price,"# remarks
+    tile,m,roll,900,1800,fits 4"
+    tile,m,coil,75,190,
+
+    """
+  expect_quote(tile_rules, one_main, packs, refused("prices:1: {unclosed}"))
+}
+
+test "an unclosed remark with a comma in it doesn't lose a pack" with scenarios {
+  packs = """
+    # remarks,material,unit,pack,holds,price
+    "in stock, Regina,tile,m,roll,900,1800
+    fits 4",tile,m,coil,75,190
+
+    """
+  expect_quote(tile_rules, one_main, packs, refused("prices:2: {unclosed}"))
+}

@@ -1,0 +1,97 @@
+// Types out made-up plans and price lists, and looks at the pipes and packs that are read back.
+import random { Rng }
+import ./plan
+import ./prices
+import ./rules
+
+table File   | heading: Str {
+  plan       | "pipe,kind,into,length,soil"
+  price_list | "material,unit,pack,holds,price"
+}
+
+fn name_of(row: Int) -> Text { "{row}{["", ", north", "\" wide"][row % 3]}" }
+
+fn File.cells(self, row: Int) -> List<Text> {
+  into: Text = if row == 0 { "" } else { name_of(row - 1) }
+  match self {
+    :plan => [name_of(row), "main", into, "{row + 100}", "wet sand"]
+    :price_list => ["tile", "m", name_of(row), "{row + 100}", "{row + 500}"]
+  }
+}
+
+// Returns what's known of each pipe or pack, in the form that `cells` has.
+fn File.read_back(self, text: Str) -> List<List<Text>> {
+  if self is :price_list {
+    return prices.read(text)
+      .packs("tile", "m")
+      .map(pack => ["tile", "m", pack.name, "{pack.holds / 10}", "{pack.price / 100}"])
+  }
+
+  laid = plan.read(text, rules.read("kind main\n  input length\n  input soil as text"))
+  var found = List<List<Text>>()
+  for at, pipe in laid.pipes {
+    into: Text = laid.tree.below[at].map(below => laid.pipes[below].name) else ""
+    start: List<Text> = [pipe.name, "main", into]
+    found.push(start + pipe.given.filter_map(cell => cell?.plain()))
+  }
+
+  found
+}
+
+fn in_quotes(cell: Str) -> Text { "\"{cell.replace("\"", "\"\"")}\"" }
+
+fn typed(cell: Str) -> Text {
+  if cell.has(',') or cell.has('"') { in_quotes(cell) } else { cell }
+}
+
+table Remark | in_row: Str          | in_heading: Str | is_refused: Bool {
+  blank      | ""                   | "#"             | false
+  a_kind     | "main"               | "# main"        | false
+  commas     | `"ask, 10, 20, 30"`  | `"# a, b"`      | false
+  doubled    | `"was 4"", ""wet"""` | `"# ""a"""`     | false
+  ditto      | `"`                  | `"#`            | true
+  unclosed   | `"wet, north end`    | `"# a, b`       | true
+  inches     | `was 4"`             | `# 4"`          | true
+  two_lines  | "\"wet\nin spring\"" | "\"# a\nb\""    | true
+  lone_cr    | "\"wet\rin spring\"" | "\"# a\rb\""    | true
+}
+
+// Most remarks are good, so that a long file is often accepted.
+fn draw_remark(edit rng: Rng) -> Remark {
+  may_be_bad = rng.below(4) == 0
+  choices = Remark.all.filter(remark => may_be_bad or not remark.is_refused)
+  choices[rng.below(choices.size)]
+}
+
+test "each line is its own pipe or pack, or the first with a stray quote is refused" (seed: u64) {
+  (file, ending) = (each(File.all), each("\n", "\r\n"))
+  var rng = random.new(seed), text = "", expected = List<List<Text>>()
+  var first_bad: Int? = none
+  remark_columns = List.filled_by(1 + rng.below(2), _ => rng.below(6))
+  for line in 1..=2 + rng.below(6) {
+    var cells = List.filled(5, Text(""))  // Some lines have only remarks.
+    if line == 1 {
+      cells = file.heading.split(',').map(column => Text(column))
+    } else if line == 2 or rng.below(5) > 0 {
+      row = file.cells(expected.size)
+      cells = row.map(cell => typed(cell))
+      expected.push(row)
+    }
+
+    for column in remark_columns {
+      remark = draw_remark(edit rng)
+      cells.insert(column, if line == 1 { remark.in_heading } else { remark.in_row })
+      if remark.is_refused and first_bad is none { first_bad = line }
+    }
+
+    text.add("{cells.join(",")}{ending}")
+  }
+
+  found = file.read_back(text) catch mistake {
+    expect mistake.line == first_bad
+    return
+  }
+
+  expect found == expected
+  expect first_bad is none
+}

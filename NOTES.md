@@ -21,6 +21,8 @@
    pipe is covered.
 10. A pack's row, read back as CSV, has exactly the material, unit, name and figures that the plain
     quote gives that pack.
+11. In a plan or a price list that's accepted, every line under the heading is exactly one pipe or
+    pack, with that line's own cells, unless it's blank or has only remarks.
 
 ## Other rules
 - The program has no units, so the formulas decide whether a length is in metres or in feet.
@@ -30,9 +32,8 @@
   two are added up. Messages give a material's name as it's written, too.
 - All three files are UTF-8, and their lines end with LF or CR LF. The rules are refused if any
   other line break stands inside a line, even in a comment.
-- A remark may have several lines, unless one has a kind's name where a row would. That's refused,
-  as a pipe that's caught between stray quote marks. In a price list, so is a line that has numbers
-  where a row has `holds` and `price`.
+- A plan or a price list is refused for a CR with no LF after it, even in a quoted remark, where it
+  could hide a row.
 - A plan or a price list may have blank rows, rows with only remarks, and empty columns with no
   heading. A price list needs its heading, even if it has no rows.
 - A price list's numbers are written as a plan's are, so `6.10` and `2E2` will do. They're never

@@ -1,6 +1,6 @@
 // These tests run the real main on a simulated machine.
 import server/scenarios { CommandResult, run_command, start_command }
-import ./samples { five_pipes }
+import ./samples { five_pipes, unclosed }
 
 // Runs a test's commands on a machine that has the files `rules` and `plan`.
 fn with_files(rules_text: Str, plan_text: Str = five_pipes, scene: fn()) {
@@ -939,7 +939,6 @@ const tile_rules = """
   """
 
 const one_main = "pipe,kind,into,length\nM1,main,,900\n"
-const unclosed = "a quote isn't closed on this line, and a cell has to be on one line"
 
 fn expect_report(rules_text: Str, plan_text: Str, expected: CommandResult) {
   with_files(rules_text, plan_text, () => { expect run_command("report rules plan") == expected })

@@ -1,5 +1,4 @@
 // The field plan: a CSV file with a row for each pipe.
-import unicode
 import ./mistake { Mistake }
 import ./number
 import ./rows { Row }
@@ -56,28 +55,15 @@ pub fn read(text: Str, rules: Rules) -> Plan {
 pub fn Plan.find_pipe(self, name: Str) -> Size? { @pipes.find_where(pipe => pipe.name == name) }
 
 fn for_each_row(text: Str, rules: Rules, handle: fn(Row) fails Mistake) {
-  var reader = rows.open(text) else return
+  reader = rows.open(text) else return
   reader.check_heading(layout_columns, column => objection(column, rules))
-  kind_column = reader.position("kind")
-  reader.for_each("pipe", cells => hides_a_pipe(cells, kind_column, rules), handle)
+  reader.for_each(handle)
 }
 
 // An unknown column is refused, since a misspelled one would silently leave a default in force.
 fn objection(column: Str, rules: Rules) -> Text? {
   if rules.kinds.any(kind => kind.attribute(column)?.input is not none) { return none }
   "no kind of pipe has an input called {column}"
-}
-
-// A pipe's line that's caught in a remark gives itself away by having a kind in the right column.
-fn hides_a_pipe(cells: [Text], kind_column: Size, rules: Rules) -> Bool {
-  var without_own_kind = copy cells
-  without_own_kind[kind_column] = ""
-  without_own_kind.join(",")
-    .lines()
-    .any(
-      line => line.split(',').get(kind_column) is some(name)
-        and rules.find_kind(unicode.trim(name)) is not none
-    )
 }
 
 fn read_pipe(row: Row, rules: Rules) -> Pipe {

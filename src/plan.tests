@@ -1,3 +1,5 @@
+import ./samples { unclosed }
+
 const kinds = """
   kind base
     input length
@@ -22,10 +24,10 @@ fn given(pipe: Pipe) -> Text {
 
 test "a spreadsheet's export is read, with its rows in any order" {
   text = "\u{feff}pipe, kind ,into,length,soil,# remark,\r\n"
-    + "L 1,lateral, M ,80.5,\"silt, wet\",\"two\nlines\",\r\n,,,,,,\r\nM,main,,2E2,,,\r\n"
+    + "L 1,lateral, M ,80.5,\"silt, wet\",\"one, line\",\r\n,,,,,,\r\nM,main,,2E2,,,\r\n"
   plan = read(text, rules.read(kinds))
   expect plan.pipes.map(pipe => given(pipe)) == [`80.5 - "silt, wet" -`, "200 - -"]
-  expect plan.tree.below == [1, none] and plan.find_pipe("M") == 1 and plan.pipes[1].line == 5
+  expect plan.tree.below == [1, none] and plan.find_pipe("M") == 1 and plan.pipes[1].line == 4
 }
 
 test "the pipes have to drain to one outlet" {
@@ -62,19 +64,25 @@ test "other mistakes" {
   expect row_refusal("A,,,1,") == "2: A has no kind"
   expect row_refusal("A,mian,,1,") == "2: the rules have no kind called mian"
   expect row_refusal("A,base,,1,") == "2: A can't be of this kind, as the kind base has no grade"
-  expect row_refusal("\"A\nB\",main,,1,") == "2: there's a control character under pipe"
-  expect row_refusal("\"A,main,,1,") == "2: a quote isn't closed"
+  expect row_refusal("\"A\nB\",main,,1,") == "2: {unclosed}"
+  expect row_refusal("\"A\tB\",main,,1,") == "2: there's a control character under pipe"
+  expect row_refusal("\"A,main,,1,") == "2: {unclosed}"
 }
 
 test "ditto marks in the remarks don't swallow a pipe" {
   expect refusal("pipe,kind,into,length,#\nA,main,,1,wet\nB,main,A,1,\"\nC,main,A,1,\"\n")
-    == "3: a quote that opens here takes in another pipe's row"
+    == "3: {unclosed}"
+}
+
+test "even a harmless remark has to be on one line" {
+  expect refusal("pipe,kind,into,length,#\nA,main,,1,\"wet{each("\n", "\r\n", "\r")}in spring\"")
+    == "2: {unclosed}"
 }
 
 table Remark | typed: Str             | is_stray: Bool {
   blank      | ""                     | false
   a_kind     | "main"                 | false
-  two_lines  | "\"wet,\nstony, low\"" | false
+  two_lines  | "\"wet,\nstony, low\"" | true
   ditto      | "\""                   | true
   unclosed   | "\"wet"                | true
   inches     | "6\""                  | true

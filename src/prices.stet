@@ -1,6 +1,5 @@
 // The supplier's price list: a CSV file with a row for each pack.
 import decimal
-import unicode
 import ./mistake { Mistake }
 import ./rows { Row }
 
@@ -15,27 +14,21 @@ pub type Prices { by_material: Map<(Text, Text), List<Pack>> }
 const columns: List<Text> = ["material", "unit", "pack", "holds", "price"]
 
 pub fn read(text: Str) -> Prices {
-  var reader = rows.open(text)
-    else fail Mistake { line: 1, message: "the price list has no heading" }
+  reader = rows.open(text) else fail Mistake { line: 1, message: "the price list has no heading" }
   reader.check_heading(columns, column => "a price list has no column called {column}")
-  (holds_at, price_at) = (reader.position("holds"), reader.position("price"))
 
   var prices = Prices { by_material: Map() }, lines = Map<(Text, Text, Text), Int>()
-  reader.for_each(
-    "pack",
-    cells => hides_a_pack(cells, holds_at, price_at),
-    row => {
-      label = filled(row, "material")
-      unit: Text = row.cells.get("unit") else ""
-      pack = read_pack(row)
-      if lines.get((label, unit, pack.name)) is some(first) {
-        fail row.mistake("the pack {pack.name} of {label} is already on line {first}")
-      }
+  reader.for_each(row => {
+    label = filled(row, "material")
+    unit: Text = row.cells.get("unit") else ""
+    pack = read_pack(row)
+    if lines.get((label, unit, pack.name)) is some(first) {
+      fail row.mistake("the pack {pack.name} of {label} is already on line {first}")
+    }
 
-      lines[(label, unit, pack.name)] = row.line
-      prices.by_material.get_or_insert((label, unit), []).push(pack)
-    },
-  )
+    lines[(label, unit, pack.name)] = row.line
+    prices.by_material.get_or_insert((label, unit), []).push(pack)
+  })
 
   prices
 }
@@ -64,15 +57,3 @@ fn read_pack(row: Row) -> Pack {
 
 fn read_holds(cell: Str) -> Holds? { Holds.of(try decimal.read(cell, 1)) }
 fn read_price(cell: Str) -> Price? { Price.of(try decimal.read(cell, 2)) }
-
-// A pack's line that's caught in a remark gives itself away by having numbers in the right columns.
-fn hides_a_pack(cells: [Text], holds_at: Size, price_at: Size) -> Bool {
-  // A comma in one of the row's own cells would shift the columns.
-  var typed = cells.map(cell => if cell.has('\n') { cell } else { cell.replace(",", " ") })
-  typed[holds_at] = ""
-  typed.join(",").lines().any(line => has_number(line, holds_at) and has_number(line, price_at))
-}
-
-fn has_number(line: Str, column: Size) -> Bool {
-  line.split(',').get(column) is some(cell) and decimal.split(unicode.trim(cell)) is not none
-}

@@ -1,3 +1,5 @@
+import ./samples { unclosed }
+
 const heading = "material,unit,pack,holds,price"
 
 fn refusal(text: Str) -> Text {
@@ -14,7 +16,7 @@ fn only_pack(holds: Str, price: Str) -> Pack {
 test "a spreadsheet's export is read, with its columns in any order" {
   prices = read(
     "\u{feff}price,# remarks, pack ,holds,unit,material,#,\r\n"
-      + " 240.75\u{a0},\"in stock,\nat 10, 20, 30 days\",coil,76.2,m,\"4\"\" tile, socked\",,\r\n"
+      + " 240.75\u{a0},\"in stock, at 10, 20, 30 days\",coil,76.2,m,\"4\"\" tile, socked\",,\r\n"
       + ",,,,,,,\r\n,fittings,,,,,,\r\n31,,each,1,,guard,,\r\n"
       + "2300,,maxi roll,900,m,\"4\"\" tile, socked\",,\r\n"
   )
@@ -72,21 +74,21 @@ test "other mistakes" {
   expect row_refusal("tile,m,roll,1,1\ncap,,roll,1,1\n tile,m,roll ,2,3")
     == "4: the pack roll of tile is already on line 2"
   expect row_refusal("tile,m,roll,900,1,800") == "2: this row has 6 cells, but the heading has 5"
-  expect row_refusal("tile,m,\"ro\nll\",1,1") == "2: there's a control character under pack"
-  expect row_refusal("\"tile,m,roll,1,1") == "2: a quote isn't closed"
+  expect row_refusal("tile,m,\"ro\nll\",1,1") == "2: {unclosed}"
+  expect row_refusal("tile,m,\"ro\tll\",1,1") == "2: there's a control character under pack"
+  expect row_refusal("\"tile,m,roll,1,1") == "2: {unclosed}"
 }
 
 test "ditto marks in the remarks don't swallow a pack" {
-  expect refusal("{heading},#\ntile,m,roll,900,1800,\"\ntile,m,coil,75,190,\"")
-    == "2: a quote that opens here takes in another pack's row"
+  expect refusal("{heading},#\ntile,m,roll,900,1800,\"\ntile,m,coil,75,190,\"") == "2: {unclosed}"
   expect refusal("material,unit,pack,#,holds,price\n\"a, b\",m,roll,\",9,18\nc,m,coil,\",7,19")
-    == "2: a quote that opens here takes in another pack's row"
+    == "2: {unclosed}"
 }
 
 table Remark | typed: Str             | is_stray: Bool {
   blank      | ""                     | false
   a_number   | "12"                   | false
-  two_lines  | "\"ask,\n10, 20, 30\"" | false
+  two_lines  | "\"ask,\n10, 20, 30\"" | true
   ditto      | "\""                   | true
   unclosed   | "\"ask"                | true
   inches     | "6\""                  | true

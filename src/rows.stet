@@ -1,5 +1,8 @@
 // Reads a CSV file that a person keeps: a heading, and then rows that may have remarks.
-import csv
+//
+// Each line is split into cells by itself. Ordinary CSV lets a quoted cell run over several lines,
+// and then two stray quote marks make one remark of all the rows between them.
+import scan
 import unicode
 import ./mistake { Mistake }
 import ./source
@@ -8,25 +11,19 @@ pub data Row { cells: Map<Text, Text>, line: Int }  // Blank cells and remarks a
 
 pub fn Row.mistake(self, take message: Text) -> Mistake { Mistake { line: @line, message } }
 
-pub type Reader { input: csv.Reader, pub readonly columns: List<Text> }
+pub type Reader { lines: List<Str>, heading_line: Size, columns: List<Text> }
 
 // Reads the heading. Returns none if the file is empty.
 pub fn open(text: Str) -> Reader? {
-  var input = csv.reader(text, ',')
-  if not advance(edit input) { return none }
-  columns: List<Text> = input.row.map(name => Text(unicode.trim(name)))
-  Reader { input, columns }
-}
-
-fn advance(edit input: csv.Reader) -> Bool {
-  input.next() catch error {
-    fail Mistake { line: error.line, message: "{error.kind.message()}" }
-  }
+  lines = text.lines()
+  index = try lines.find_where(written => not written.is_empty())
+  columns = split_cells(lines[index], index + 1)
+  Reader { lines, heading_line: index + 1, columns }
 }
 
 // `objection` is asked about each column that isn't required, and says why if it's unknown.
 pub fn Reader.check_heading(self, required: [Text], objection: fn(Str) -> Text?) {
-  line = @input.line
+  line = @heading_line
   for column in required {
     if not @columns.has(column) {
       fail Mistake { line, message: "the heading has no column called {column}" }
@@ -45,45 +42,84 @@ pub fn Reader.check_heading(self, required: [Text], objection: fn(Str) -> Text?)
   }
 }
 
-pub fn Reader.position(self, required: Str) -> Size {
-  @columns.find(required) else panic("the heading was checked")
-}
-
-// Two stray quote marks, such as ditto marks, make one remark of all the lines between them. So
-// `hides_a_row` is asked about each row that has several lines. `noun` is what a row describes.
-pub fn Reader.for_each(
-  edit self,
-  noun: Str,
-  hides_a_row: fn([Text]) -> Bool,
-  handle: fn(Row) fails Mistake,
-) {
-  while advance(edit @input) {
-    cells = @input.row
-    var row = Row { cells: Map(), line: @input.line }
-    if cells.all(cell => unicode.trim(cell).is_empty()) { continue }
-    if cells.size != @columns.size {
-      fail row.mistake(
-        "this row has {cells.size.with_noun("cell", "cells")}, but the heading has {@columns.size}"
-      )
-    }
-
-    if cells.any(cell => cell.has('\n')) and hides_a_row(cells) {
-      fail row.mistake("a quote that opens here takes in another {noun}'s row")
-    }
-
-    for at, column in @columns {
-      cell = unicode.trim(cells[at])
-      if cell.is_empty() or is_remark(column) { continue }
-      if column.is_empty() { fail row.mistake("column {at + 1} has no heading") }
-      if source.has_control_character(cell) {
-        fail row.mistake("there's a control character under {column}")
-      }
-
-      row.cells[column] = cell
-    }
-
-    if not row.cells.is_empty() { handle(row) }
+pub fn Reader.for_each(self, handle: fn(Row) fails Mistake) {
+  for line in @heading_line + 1..=@lines.size {
+    if @row(line) is some(row) { handle(row) }
   }
 }
 
+// Returns none if the line is blank, or has only remarks.
+fn Reader.row(self, line: Int) -> Row? {
+  cells = split_cells(@lines[line - 1], line)
+  if cells.all(cell => cell.is_empty()) { return none }
+
+  var row = Row { cells: Map(), line }
+  if cells.size != @columns.size {
+    fail row.mistake(
+      "this row has {cells.size.with_noun("cell", "cells")}, but the heading has {@columns.size}"
+    )
+  }
+
+  for at, column in @columns {
+    cell = cells[at]
+    if cell.is_empty() or is_remark(column) { continue }
+    if column.is_empty() { fail row.mistake("column {at + 1} has no heading") }
+    if source.has_control_character(cell) {
+      fail row.mistake("there's a control character under {column}")
+    }
+
+    row.cells[column] = cell
+  }
+
+  if row.cells.is_empty() { none } else { row }
+}
+
 fn is_remark(column: Str) -> Bool { column.starts_with("#") }
+
+table BadCell      | message: Str {
+  unclosed_quote   | "a quote isn't closed on this line, and a cell has to be on one line"
+  text_after_quote | "there's text after a cell's closing quote"
+  bare_quote       | "an unquoted cell contains a quote"
+  bare_cr          | "a CR isn't followed by an LF"
+}
+
+// Returns a line's cells, without their quote marks or the spaces around them.
+fn split_cells(written: Str, line: Int) -> List<Text> {
+  var input = scan.new(written), cells = List<Text>()
+  loop {
+    cell = next_cell(edit input) catch bad { fail Mistake { line, message: bad.message } }
+    cells.push(unicode.trim(cell))
+    if not input.eat(",") { return cells }
+  }
+}
+
+const ends_unquoted = ascii_set(",\"\r")
+
+// Reads as far as the next cell's comma, or the end of the line.
+fn next_cell(edit input: scan.Scanner) -> Text {
+  is_quoted = input.peek_byte() == '"'
+  cell: Text = if is_quoted {
+    quoted_cell(edit input)
+  } else {
+    input.eat_until_one_of(ends_unquoted)
+  }
+
+  match input.peek_byte() {
+    none | some(',') => cell
+    some('\r') => fail BadCell.bare_cr
+    else => fail if is_quoted { BadCell.text_after_quote } else { BadCell.bare_quote }
+  }
+}
+
+// Some spreadsheets end a row with just a CR, so quotes can't reach past one of those either.
+const ends_quoted = ascii_set("\"\r")
+
+fn quoted_cell(edit input: scan.Scanner) -> Text {
+  var pieces = List<Str>()
+  while input.eat("\"") {
+    pieces.push(input.eat_until_one_of(ends_quoted))
+    if not input.eat("\"") { fail BadCell.unclosed_quote }
+  }
+
+  pieces.join("\"")
+}

@@ -13,6 +13,8 @@ pub const five_pipes = """
   L3,tile,A,4
   """
 
+pub const unclosed = "a quote isn't closed on this line, and a cell has to be on one line"
+
 pub fn field_of(rules_text: Str, plan_text: Str = five_pipes) -> Field {
   known = rules.read(rules_text)
   Field.new(known, plan.read(plan_text, known))

@@ -975,3 +975,13 @@ test "an unclosed remark with a comma in it doesn't lose a pack" with scenarios 
     """
   expect_quote(tile_rules, one_main, packs, refused("prices:2: {unclosed}"))
 }
+
+test "1,000 isn't taken for two numbers" with scenarios {
+  expect_report(
+    tile_rules.replace("m = length", "m = min(length, 1,000)"),
+    one_main,
+    refused(
+      "rules:4: 1,000 could be one number or two, so leave out the comma, or put a space after it"
+    ),
+  )
+}

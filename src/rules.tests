@@ -87,3 +87,55 @@ test "a check after a comment isn't lost to a stray line break" {
   expect refusal("kind a\n  x = 1  # deep\r  check \"cover\": no\n")
     == "2: there's a line break here that isn't LF or CR LF"
 }
+
+// Each place where a formula may stand, marked by @.
+const formula_places: List<Text> = [
+  "  y = @",
+  "  input y = @",
+  "    + @",
+  `  check "c": @ > 0`,
+  `  material "m" = @`,
+  `  material "{@} mm" = 1`,
+  "let y = @",
+  "let g(n) = @",
+]
+
+// Whether someone could have meant the comma in `pair` to set off the thousands.
+fn looks_like_thousands(pair: Str) -> Bool {
+  (left, some(right)) = pair.cut(',') else panic("a pair has a comma")
+  number.read(left) is not none and right.bytes.skip(0, ascii_set("0123456789")) == 3
+}
+
+fn pairs_of_values() -> List<Text> {
+  var pairs = List<Text>()
+  for left in ["0", "12", "1234", "0.5", "2.", "x1", "(1)"] {
+    for comma in [",", ", ", " ,"] {
+      for right in ["2", "50", "000", "100", "250.5", "1000", "1.5", "10.", ".25", "x1"] {
+        pairs.push("{left}{comma}{right}")
+      }
+    }
+  }
+
+  pairs
+}
+
+test "a comma only parts two values if it can't be taken for part of a number" {
+  place = each(formula_places)
+  call = each("max(@)", "min(1, -@ * 2)", "f(@)")
+  for pair in pairs_of_values() {
+    line = place.replace("@", call.replace("@", pair))
+    text = "let x1 = 1\nlet f(p, q) = p\nkind a\n  z = 1\n{line}"
+    if looks_like_thousands(pair) {
+      expect refusal(text).starts_with("5: {pair} could be one number or two")
+    } else {
+      expect refusal(text) == "accepted"
+    }
+  }
+}
+
+test "text and comments may have any comma" {
+  place = each(`y = "@"`, "y = 1 # @", `check "@": yes`, `material "@ {""@""}" = 1`)
+  for pair in pairs_of_values() {
+    expect refusal("kind a\n  {place.replace("@", pair)}") == "accepted"
+  }
+}

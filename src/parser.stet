@@ -73,11 +73,7 @@ fn Parser.operand(edit self, binding: Binding) -> Expr {
 }
 
 fn Parser.primary(edit self) -> Expr {
-  if @input.eat_kind(:number) is some(digits) {
-    figure = number.read(digits) else fail @input.mistake("{digits} is too large")
-    return :literal(:number(figure), digits)
-  }
-
+  if @input.eat_kind(:number) is some(digits) { return @number_literal(digits) }
   if @input.eat_kind(:quoted) is some(text) { return text_literal(text) }
   if @input.eat("yes") { return :literal(:truth(true), "yes") }
   if @input.eat("no") { return :literal(:truth(false), "no") }
@@ -100,6 +96,17 @@ fn Parser.primary(edit self) -> Expr {
   if @library.definitions.get(name) is some(definition) { return @use_definition(name, definition) }
   if @library.catalogs.has(name) { return @catalog_entry(name) }
   if @input.eat("(") { @call(name) } else { @reference(:here, name) }
+}
+
+fn Parser.number_literal(self, digits: Str) -> Expr {
+  if @input.thousands_ahead() is some(rest) {
+    fail @input.mistake(
+      "{digits}{rest} could be one number or two, so leave out the comma, or put a space after it"
+    )
+  }
+
+  figure = number.read(digits) else fail @input.mistake("{digits} is too large")
+  :literal(:number(figure), digits)
 }
 
 fn text_literal(text: Str) -> Expr {

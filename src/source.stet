@@ -148,6 +148,14 @@ pub fn Statement.is_at_end(self) -> Bool { @at >= @tokens.size }
 // Whether the next token follows with no space before it.
 pub fn Statement.runs_on(self) -> Bool { @tokens.get(@at) is some(token) and token.is_joined }
 
+// Returns the next comma and number, as in `,000`, if the comma has no space on either side and is
+// followed by exactly three digits.
+pub fn Statement.thousands_ahead(self) -> Text? {
+  next = try @tokens.get(@at + 1)
+  if not (@sees(",") and @runs_on() and next.is_joined and next.kind == :number) { return none }
+  if next.text.bytes.skip(0, digits) == 3 { ",{next.text}" } else { none }
+}
+
 // Tests for a word or a symbol, without reading it.
 pub fn Statement.sees(self, text: Str) -> Bool {
   @tokens.get(@at) is some(token) and token.kind != :quoted and token.text == text

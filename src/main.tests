@@ -985,3 +985,34 @@ test "1,000 isn't taken for two numbers" with scenarios {
     ),
   )
 }
+
+test "`like` doesn't double a material over a space" with scenarios {
+  formulas = """
+    kind buried
+      input length
+      x1 = 150
+      size = max(x1,100)
+      material "flag, 1,000 series" = max(0, 100) # not 1,000
+      material "tile" in m = length
+      material "\{size} mm cap" = 1
+    kind main like buried
+      material "tile " in m = max(0,1000)
+      material "\{ size } mm cap" = max(1,2)
+    show size
+
+    """
+  stdout = """
+    PIPES
+    pipe  kind  into      size
+    M1    main  (outlet)   150
+
+    MATERIALS
+    flag, 1,000 series   100
+    tile                1000  m
+    150 mm cap             2
+
+    1 pipe. Checks: 0 passed, 0 failed.
+
+    """
+  expect_report(formulas, one_main, CommandResult { stdout })
+}

@@ -1,3 +1,5 @@
+import random { Rng }
+
 fn refusal(text: Str) -> Text {
   _ = read(text) catch mistake { return "{mistake.line}: {mistake.message}" }
   "accepted"
@@ -137,5 +139,51 @@ test "text and comments may have any comma" {
   place = each(`y = "@"`, "y = 1 # @", `check "@": yes`, `material "@ {""@""}" = 1`)
   for pair in pairs_of_values() {
     expect refusal("kind a\n  {place.replace("@", pair)}") == "accepted"
+  }
+}
+
+// No two of these name the same material. Each ~ is a place where spaces don't count.
+const material_names: List<Text> = [
+  `~tile~`,
+  `~Tile~`,
+  `~ti le~`,
+  `~ti  le~`,
+  `~tile}~`,
+  `~tile }~`,
+  `~{~x~}~`,
+  `~{~x~}tile~`,
+  `~{~x~} tile~`,
+  `~{~x+1~}~`,
+  `~{~x + 1~}~`,
+  `~{~x~}{~x~}~`,
+  `~{~x~} {~x~}~`,
+  `~{~""a""~}~`,
+  `~{~"" a""~}~`,
+  `~{~""{a""~}~`,
+  `~{~""{ a""~}~`,
+  `~x~`,
+]
+
+fn spaced_out(edit rng: Rng, name: Str) -> Text {
+  gaps = ["", "", " ", "  ", "\u{a0}"]
+  name.split_inclusive('~').map(piece => piece.replace("~", gaps[rng.below(gaps.size)])).join("")
+}
+
+test "two materials are one just if their names differ by spaces that don't count" (seed: u64) {
+  var rng = random.new(seed)
+  name = material_names[rng.below(material_names.size)]
+  for other in material_names {
+    (first, second) = (spaced_out(edit rng, name), spaced_out(edit rng, other))
+    parent = "kind a\n  x = 1\n  material \"{first}\" in m = 100"
+    again = "  material \"{second}\" in m = 110"
+    child = read("{parent}\nkind b like a\n{again}").kinds[1]
+    quantities = child.materials.map((_, material) => material.quantity.expr.written())
+    if other == name {
+      expect quantities == ["110"]
+      expect refusal("{parent}\n{again}")
+        == "4: the material \"{second}\" in m is defined twice in a"
+    } else {
+      expect quantities == ["100", "110"] and refusal("{parent}\n{again}") == "accepted"
+    }
   }
 }

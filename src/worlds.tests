@@ -18,12 +18,19 @@ pub data Kind {
 }
 
 // Its label is "tile", after the figure of an attribute if it's `sized_by` one. Its title has
-// `padding` at each end, which is no part of the label.
-pub data Material { sized_by: Text?, unit: Text, padding: Text }
+// `padding` at each end and inside its braces, which makes no other label and no other material.
+pub data Material { sized_by: Text?, unit: Text, padding: List<Text> }
 
 pub fn Material.title(self) -> Text {
-  size: Text = if @sized_by is some(name) { "\{{name}} " } else { "" }
-  "{@padding}{size}tile{@padding}"
+  size: Text = if @sized_by is some(name) { "\{{@padding[1]}{name}{@padding[2]}} " } else { "" }
+  "{@padding[0]}{size}tile{@padding[3]}"
+}
+
+fn Kind.set_material(edit self, material: Material, term: Term) {
+  @materials.retain(
+    (other, _) => other.sized_by != material.sized_by or other.unit != material.unit
+  )
+  @materials[material] = term
 }
 
 pub data Pipe { kind: Int, into: Int?, given: Map<Text, Text> }
@@ -188,9 +195,9 @@ fn make_kind(edit rng: Rng, index: Int) -> Kind {
 
   for _ in 0..rng.below(3) {
     sized_by: Text? = if one_in(edit rng, 3) { none } else { pick(edit rng, ["own", "b"]) }
-    padding = pick(edit rng, ["", "", " ", "\u{a0}"])
-    kind.materials[Material { sized_by, unit: pick(edit rng, ["m", "rolls"]), padding }] =
-      last.number(edit rng)
+    padding = List.filled_by(4, _ => pick(edit rng, ["", "", " ", "\u{a0}"]))
+    material = Material { sized_by, unit: pick(edit rng, ["m", "rolls"]), padding }
+    kind.set_material(material, last.number(edit rng))
   }
 
   kind
@@ -227,7 +234,7 @@ pub fn World.whole_kind(self, index: Int) -> Kind {
   var whole = @whole_kind(own.parent else return own)
   for name, term in own.attributes { whole.attributes[name] = term }
   for title, term in own.checks { whole.checks[title] = term }
-  for material, term in own.materials { whole.materials[material] = term }
+  for material, term in own.materials { whole.set_material(material, term) }
   whole
 }
 

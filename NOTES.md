@@ -28,8 +28,9 @@
 - The program has no units, so the formulas decide whether a length is in metres or in feet.
 - Names are matched exactly, capitals included. Spaces around a cell of a plan or a price list don't
   count, even no-break ones. Nor do those at either end of a finished label.
-- `like` compares materials' names as they're written, so `"tile "` doesn't replace `"tile"`. The
-  two are added up. Messages give a material's name as it's written, too.
+- Materials are listed in the order that their names first come in the rules, and then by the
+  figures in their labels. Names are compared for that just as they are for `like`.
+- Messages give a material's name as it's written. In a check's title, every space counts.
 - All three files are UTF-8, and their lines end with LF or CR LF. The rules are refused if any
   other line break stands inside a line, even in a comment.
 - A plan or a price list is refused for a CR with no LF after it, even in a quoted remark, where it

@@ -12,7 +12,7 @@ pub data Label { text: Text, unit: Text, figures: List<Units> }
 // A material of one pipe that couldn't be counted, and the formula that stopped it.
 pub data Omission { pipe: Size, title: Text, formula: Formula, fault: Fault }
 
-// An amount, with its pipe and its material's title and unit. Only the proofs keep these.
+// An amount, with its pipe and its material's name and unit. Only the proofs keep these.
 pub data Entry { pipe: Size, material: (Text, Text), amount: Amount }
 
 pub type Bill {
@@ -74,8 +74,8 @@ pub fn Tally.new() -> Tally {
   Tally { piles: Map(), omissions: [], entries: proof_only([]) }
 }
 
-// Lines are listed in the order of their materials' `titles`.
-pub fn Tally.add(edit self, entry: Entry, titles: [Text]) {
+// Lines are listed in the order of their materials' `names`.
+pub fn Tally.add(edit self, entry: Entry, names: [Text]) {
   claim @entries == old @entries + [entry]
 
   match entry.amount {
@@ -83,7 +83,7 @@ pub fn Tally.add(edit self, entry: Entry, titles: [Text]) {
     :omitted(omission) => @omissions.push(omission)
     :counted(label, quantity) => {
       edit pile = @piles.get_or_insert_by((label.text, label.unit), () => Pile {
-        rank: titles.find(entry.material.0) else panic("the rules have this material"),
+        rank: names.find(entry.material.0) else panic("the rules have this material"),
         figures: label.figures,
       })
 

@@ -18,7 +18,7 @@ pub fn add_up(sheet: Sheet) -> Bill {
       and identical(entry.amount, measure(sheet, entry.pipe, material))
   }
 
-  titles = sheet.field.rules.kinds.flat_map(kind => kind.materials.map((_, it) => it.title))
+  names = sheet.field.rules.kinds.flat_map(kind => kind.materials.map((key, _) => key.0))
   var tally = Tally.new()
   for pipe in 0..sheet.field.pipe_count() {
     invariant every other: Size {
@@ -64,7 +64,7 @@ pub fn add_up(sheet: Sheet) -> Bill {
             == measure(sheet, entry.pipe, sheet.field.kind(entry.pipe).materials[entry.material])
       }
 
-      tally.add(Entry { pipe, material: key, amount: measure(sheet, pipe, material) }, titles)
+      tally.add(Entry { pipe, material: key, amount: measure(sheet, pipe, material) }, names)
     }
   }
 

@@ -93,7 +93,7 @@ test "spaces at either end of a finished label don't count, but those inside it 
       input own
       gap = "{space}"
       material "end cap" = 1
-      material "{space}end cap" = 10
+      material "{space}end \{""cap""}" = 10
       material "end cap\{gap}" = 100
       material "\{gap} end  cap \{gap}" = 2
       material "end cap{space}" in bags = 3
@@ -101,8 +101,8 @@ test "spaces at either end of a finished label don't count, but those inside it 
   expect written.findings().starts_with("""
     MATERIALS
     end cap   555
-    end  cap   10
     end cap    15  bags
+    end  cap   10
 
     """)
 }
@@ -118,6 +118,20 @@ test "a material only replaces its parent's if the unit is the same too" {
       material "sock" in m = 2
     """)
   expect written.findings().starts_with("MATERIALS\ntile  31  m\ntile   5  rolls\nsock  10  m\n\n")
+}
+
+test "a material's sizes are listed together, however its name is spaced" {
+  rules_text = """
+    kind main
+      size = 150
+      material "\{size} mm tile " = 1
+      material "guard" = 1
+    kind lateral
+      size = 75
+      material "\{ size } mm tile" = 1
+    """
+  written = reported(rules_text, "pipe,kind,into\nM,main,\nL,lateral,M")
+  expect written.findings().starts_with("MATERIALS\n75 mm tile   1\n150 mm tile  1\nguard  ")
 }
 
 test "a list of materials says when it's short" {

@@ -1,4 +1,5 @@
 // The contractor's rules file: the kinds of pipe, and the formulas for each.
+import unicode
 import ./catalog
 import ./effort { Effort }
 import ./formula { Formula }
@@ -15,7 +16,7 @@ pub data Kind {
   attributes: List<Attribute> = [],
   slots: Map<Text, Size> = Map(),                  // where each name is in `attributes`
   checks: Map<Text, Formula> = Map(),              // by title
-  materials: Map<(Text, Text), Material> = Map(),  // by title and unit
+  materials: Map<(Text, Text), Material> = Map(),  // by name and unit
 }
 
 // An attribute comes from the plan, from a formula, or from a formula if the plan leaves it blank.
@@ -24,7 +25,8 @@ pub data Attribute { name: Text, input: InputType?, formula: Formula? }
 
 pub type InputType = number | text
 
-// The label is the title, split at the formulas in its braces.
+// The title is the name as it's written. The label is the name, split at the formulas in its
+// braces.
 pub data Material { title: Text, label: List<Piece>, unit: Text, quantity: Formula }
 
 pub type Piece = words(Text) | formula(Formula)
@@ -170,64 +172,76 @@ fn Rules.add_kind(edit self, block: Block, edit parents: Set<Text>) {
 
   heading.need_end()
 
-  var defined = Set<Text>()
-  for member in block.members() {
-    name = kind.add_member(member, @library)
-    if defined.has(name) {
-      fail Mistake { line: member.first_line(), message: "{name} is defined twice in {kind.name}" }
+  var defined = Set<MemberKey>()
+  for statement in block.members() {
+    member = kind.add_member(statement, @library)
+    if defined.has(member.key) {
+      fail statement.mistake("{member.description} is defined twice in {kind.name}")
     }
 
-    defined.add(name)
+    defined.add(member.key)
   }
 
   @kinds.push(kind)
 }
 
+// Something that a kind defines, and what a message calls it.
+type Member { key: MemberKey, description: Text }
+type MemberKey = attribute(Text) | check(Text) | material(name: Text, unit: Text)
+
 // Returns what the statement defines, which replaces anything of that name from the kind's parent.
-fn Kind.add_member(edit self, take statement: Statement, known: Library) -> Text {
+fn Kind.add_member(edit self, take statement: Statement, known: Library) -> Member {
   if statement.eat("check") { return @add_check(statement, known) }
   if statement.eat("material") { return @add_material(statement, known) }
   @add_attribute(read_attribute(statement, known))
 }
 
 // check "TITLE": FORMULA
-fn Kind.add_check(edit self, take statement: Statement, known: Library) -> Text {
+fn Kind.add_check(edit self, take statement: Statement, known: Library) -> Member {
   title = statement.eat_kind(:quoted) else fail statement.expected("the check's title, in quotes")
   statement.need(":")
   @checks[title] = parser.parse(statement, known)
-  "the check \"{title}\""
+  Member { key: :check(title), description: "the check \"{title}\"" }
 }
 
 // material "TITLE" [in UNIT] = FORMULA
-fn Kind.add_material(edit self, take statement: Statement, known: Library) -> Text {
+fn Kind.add_material(edit self, take statement: Statement, known: Library) -> Member {
   title = statement.eat_kind(:quoted) else fail statement.expected("the material's name, in quotes")
-  label = read_label(title, statement.first_line(), known)
+  (name, label) = read_title(title, statement.first_line(), known)
   unit: Text = if statement.eat("in") { statement.need_word("a unit") } else { "" }
   statement.need("=")
-  @materials[(title, unit)] = Material {
+  @materials[(name, unit)] = Material {
     title,
     label,
     unit,
     quantity: parser.parse(statement, known),
   }
 
-  "the material \"{title}\"{if unit.is_empty() { "" } else { " in {unit}" }}"
-}
-
-fn read_label(title: Str, line: Int, known: Library) -> List<Piece> {
-  var pieces = List<Piece>(), rest = title
-  loop {
-    (words, opened) = rest.cut('{')
-    pieces.push(:words(words))
-    (inside, closed) = (opened else return pieces).cut('}')
-    rest = closed else fail Mistake { line, message: "a brace isn't closed" }
-    statement = source.fragment(inside, line)
-      else fail Mistake { line, message: "these braces are empty" }
-    pieces.push(:formula(parser.parse(statement, known)))
+  Member {
+    key: :material(name, unit),
+    description: "the material \"{title}\"{if unit.is_empty() { "" } else { " in {unit}" }}",
   }
 }
 
-fn Kind.add_attribute(edit self, take attribute: Attribute) -> Text {
+// Returns the material's name, which has no spaces at its ends or just inside a brace, and its
+// label.
+fn read_title(title: Str, line: Int, known: Library) -> (Text, List<Piece>) {
+  var name = "", label = List<Piece>(), rest = unicode.trim(title)
+  loop {
+    (words, opened) = rest.cut('{')
+    name.add(words)
+    label.push(:words(words))
+    (inside, closed) = (opened else return (name, label)).cut('}')
+    rest = closed else fail Mistake { line, message: "a brace isn't closed" }
+    written = unicode.trim(inside)
+    statement = source.fragment(written, line)
+      else fail Mistake { line, message: "these braces are empty" }
+    name.add("\{{written}}")
+    label.push(:formula(parser.parse(statement, known)))
+  }
+}
+
+fn Kind.add_attribute(edit self, take attribute: Attribute) -> Member {
   name = attribute.name
   if @slots.get(name) is some(slot) {
     @attributes[slot] = attribute
@@ -236,7 +250,7 @@ fn Kind.add_attribute(edit self, take attribute: Attribute) -> Text {
     @attributes.push(attribute)
   }
 
-  name
+  Member { key: :attribute(name), description: name }
 }
 
 // NAME = FORMULA, or input NAME [as text] [= FORMULA]

@@ -181,7 +181,7 @@ test "two materials are one just if their names differ by spaces that don't coun
     if other == name {
       expect quantities == ["110"]
       expect refusal("{parent}\n{again}")
-        == "4: the material \"{second}\" in m is defined twice in a"
+        == "4: the material \"{second.replace(`""`, `"`)}\" in m is defined twice in a"
     } else {
       expect quantities == ["100", "110"] and refusal("{parent}\n{again}") == "accepted"
     }

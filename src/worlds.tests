@@ -195,7 +195,8 @@ fn make_kind(edit rng: Rng, index: Int) -> Kind {
 
   for _ in 0..rng.below(3) {
     sized_by: Text? = if one_in(edit rng, 3) { none } else { pick(edit rng, ["own", "b"]) }
-    padding = List.filled_by(4, _ => pick(edit rng, ["", "", " ", "\u{a0}"]))
+    var spacing = random.new(u64(rng.below(65536)))  // One draw, however many spaces there are.
+    padding = List.filled_by(4, _ => pick(edit spacing, ["", "", " ", "\u{a0}"]))
     material = Material { sized_by, unit: pick(edit rng, ["m", "rolls"]), padding }
     kind.set_material(material, last.number(edit rng))
   }

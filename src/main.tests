@@ -1016,3 +1016,33 @@ test "`like` doesn't double a material over a space" with scenarios {
     """
   expect_report(formulas, one_main, CommandResult { stdout })
 }
+
+test "no space around a cell or a label counts, even one that can't be seen" with scenarios {
+  formulas = """
+    kind main
+      input length
+      input soil as text
+      material "sock\u{200b}" in m = if soil == "sand" then length else 0
+
+    """
+  pipes = """
+    pipe,kind,into,length,soil
+    M1,main,,900,sand\u{200b}
+    M2,main,M1,100,sand\u{feff}
+    M3, main, M1, 10, "sand"\u{20}
+    M4,main,M1,500,clay
+
+    """
+  packs = "{no_packs}\nsock, m, \"roll, knit\" , 100, 50\n"
+  stdout = """
+    ORDER
+    sock: need 1010 m, spare 90 m
+      11 x roll, knit at 50.00 = 550.00
+
+    TOTAL 550.00
+
+    4 pipes. Checks: 0 passed, 0 failed.
+
+    """
+  expect_quote(formulas, pipes, packs, CommandResult { stdout })
+}

@@ -87,7 +87,7 @@ test "materials are added up by label and unit, with the smaller sizes first" {
 }
 
 test "spaces at either end of a finished label don't count, but those inside it do" {
-  space = each(" ", "  ", "\u{a0}", "\u{202f} \u{2007}")
+  space = each(" ", "  ", "\u{a0}", "\u{202f} \u{2007}", "\u{200b}", "\u{feff} \u{200b}")
   written = reported("""
     kind tile
       input own

@@ -1,8 +1,10 @@
 // Types out made-up plans and price lists, and looks at the pipes and packs that are read back.
+import csv
 import random { Rng }
 import ./plan
 import ./prices
 import ./rules
+import ./samples { draw_spaces }
 
 table File   | heading: Str {
   plan       | "pipe,kind,into,length,soil"
@@ -94,4 +96,65 @@ test "each line is its own pipe or pack, or the first with a stray quote is refu
 
   expect found == expected
   expect first_bad is none
+}
+
+// Returns a heading and its rows, with remarks. About half of the files have a slip in one cell.
+fn File.draw_rows(self, edit rng: Rng) -> List<List<Text>> {
+  var drawn: List<List<Text>> = ["{@heading},# note".split(',').map(column => Text(column))]
+  for row in 0..=rng.below(5) { drawn.push(@cells(row) + [Text("wet, low")]) }
+  if rng.below(2) == 0 {
+    (row, column) = (rng.below(drawn.size), rng.below(6))
+    drawn[row][column] = if rng.below(2) == 0 { "" } else { "1 0" }
+  }
+
+  drawn
+}
+
+type Answer = accepted(List<List<Text>>) | refused(Mistake)
+
+fn File.answer(self, lines: [Text]) -> Answer {
+  :accepted(@read_back(lines.join("\n")) catch mistake { return :refused(mistake) })
+}
+
+fn plain_line(cells: [Text]) -> Text { cells.map(cell => typed(cell)).join(",") }
+
+fn padded(edit rng: Rng, text: Str) -> Text {
+  tab = if rng.below(8) == 0 { "\t" } else { "" }
+  "{draw_spaces(edit rng)}{tab}{text}{tab}{draw_spaces(edit rng)}"
+}
+
+fn spaced_line(edit rng: Rng, cells: [Text]) -> Text {
+  var spaced = List<Text>()
+  for cell in cells {
+    written = if rng.below(2) == 0 { typed(cell) } else { in_quotes(padded(edit rng, cell)) }
+    spaced.push(padded(edit rng, written))
+  }
+
+  spaced.join(",")
+}
+
+test "spaces around cells never change an answer" (seed: u64) {
+  var rng = random.new(seed)
+  file = each(File.all)
+  drawn = file.draw_rows(edit rng)
+  expect file.answer(drawn.map(cells => spaced_line(edit rng, cells)))
+    == file.answer(drawn.map(cells => plain_line(cells)))
+}
+
+fn every_line(length: Int) -> List<Text> {
+  if length == 0 { return [""] }
+  every_line(length - 1).flat_map(start => ["a", ",", "\"", " "].map(key => "{start}{key}"))
+}
+
+test "a line is split as the csv library splits it, or refused for the same reason" {
+  for written in every_line(each(1..=7)) {
+    strict = csv.repair(written, ',', csv.Leniency { trim_around_quotes: true })
+    expected = csv.rows(strict, ',') catch error {
+      bad = BadCell.from_name(error.kind.name) else panic("only a quote mark can be wrong here")
+      expect split_cells(written, 1) fails mistake and mistake.message == bad.message
+      continue
+    }
+
+    expect split_cells(written, 1) == expected[0].map(cell => Text(cell.trim()))
+  }
 }

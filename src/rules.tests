@@ -1,4 +1,5 @@
 import random { Rng }
+import ./samples { draw_spaces }
 
 fn refusal(text: Str) -> Text {
   _ = read(text) catch mistake { return "{mistake.line}: {mistake.message}" }
@@ -165,8 +166,7 @@ const material_names: List<Text> = [
 ]
 
 fn spaced_out(edit rng: Rng, name: Str) -> Text {
-  gaps = ["", "", " ", "  ", "\u{a0}"]
-  name.split_inclusive('~').map(piece => piece.replace("~", gaps[rng.below(gaps.size)])).join("")
+  name.split_inclusive('~').map(piece => piece.replace("~", draw_spaces(edit rng))).join("")
 }
 
 test "two materials are one just if their names differ by spaces that don't count" (seed: u64) {

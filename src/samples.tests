@@ -1,4 +1,5 @@
-// Small fields for the other tests.
+// Small fields, and what else the other tests share.
+import random { Rng }
 import ./field { Field }
 import ./plan
 import ./rules
@@ -18,4 +19,10 @@ pub const unclosed = "a quote isn't closed on this line, and a cell has to be on
 pub fn field_of(rules_text: Str, plan_text: Str = five_pipes) -> Field {
   known = rules.read(rules_text)
   Field.new(known, plan.read(plan_text, known))
+}
+
+// Returns up to two spaces, of the sorts that get typed or pasted.
+pub fn draw_spaces(edit rng: Rng) -> Text {
+  sorts = [" ", "\u{a0}", "\u{202f}", "\u{3000}", "\u{200b}", "\u{feff}"]
+  List.filled_by(rng.below(3), _ => sorts[rng.below(sorts.size)]).join("")
 }

@@ -1,5 +1,6 @@
 // Makes up rules and plans for reference.tests, as data and as the text of the two files.
 import random { Rng }
+import ./samples { draw_spaces }
 
 pub type Term =
   | word(Text)  // a literal, a setting, a parameter or a column of the row that's being tried
@@ -196,7 +197,7 @@ fn make_kind(edit rng: Rng, index: Int) -> Kind {
   for _ in 0..rng.below(3) {
     sized_by: Text? = if one_in(edit rng, 3) { none } else { pick(edit rng, ["own", "b"]) }
     var spacing = random.new(u64(rng.below(65536)))  // One draw, however many spaces there are.
-    padding = List.filled_by(4, _ => pick(edit spacing, ["", "", " ", "\u{a0}"]))
+    padding = List.filled_by(4, _ => draw_spaces(edit spacing))
     material = Material { sized_by, unit: pick(edit rng, ["m", "rolls"]), padding }
     kind.set_material(material, last.number(edit rng))
   }

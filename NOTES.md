@@ -26,8 +26,7 @@
 
 ## Other rules
 - The program has no units, so the formulas decide whether a length is in metres or in feet.
-- Names are matched exactly, capitals included. Spaces around a cell of a plan or a price list don't
-  count, even no-break ones. Nor do those at either end of a finished label.
+- Names are matched exactly, capitals included.
 - Materials are listed in the order that their names first come in the rules, and then by the
   figures in their labels. Names are compared for that just as they are for `like`.
 - Messages give a material's name as it's written. In a check's title, every space counts.

@@ -852,7 +852,7 @@ test "--csv quotes a cell only if it has a comma or a quote mark" with scenarios
 }
 
 test "--csv leaves any other name as it is" with scenarios {
-  name = each("=1+1", "-", "@home", "#4", "1/2", "007", "\\.", "a;b", "\u{feff}each", "bo\u{ee}te")
+  name = each("=1+1", "-", "@home", "#4", "1/2", "007", "\\.", "a;b", "ea\u{feff}ch", "bo\u{ee}te")
   expect_rows(
     "kind main\n  material \"{name}\" = 1",
     "pipe,kind,into\nM1,main,",

@@ -1,8 +1,8 @@
 // Measures the materials of the whole field.
-import unicode
 import ./bill { Amount, Bill, Entry, Label, Omission, Tally }
 import ./rules { Material }
 import ./sheet { Sheet }
+import ./spaces
 
 pub fn add_up(sheet: Sheet) -> Bill {
   // The bill is made from one entry for each material of each pipe, and no others.
@@ -117,6 +117,6 @@ fn measure(sheet: Sheet, pipe: Size, material: Material) -> Amount {
     }
   }
 
-  label.text = unicode.trim(label.text)
+  label.text = spaces.trim(label.text)
   :counted(label, quantity)
 }

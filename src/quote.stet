@@ -107,8 +107,7 @@ fn csv_row(cells: [Text]) -> Text {
   row
 }
 
-// The csv library would also quote a name that begins with a byte-order mark. No cell has a line
-// break, since the price list refuses one.
+// No cell of a price list has a line break or begins with a byte-order mark, so nor does any here.
 fn csv_cell(cell: Str) -> Text {
   claim if is_ordinary(cell) { result == csv.format_cell(cell, false, ',') }
 

@@ -287,7 +287,7 @@ fn findings_of(world: World, answers: Answers) -> Findings {
     for material, term in kind.materials {
       found.measure(view, material, term) catch trouble {
         found.omitted += 1
-        found.note("P{index}, material \"{material.title()}\"", trouble)
+        found.note(singly_spaced("P{index}, material \"{material.title()}\""), trouble)
       }
     }
   }
@@ -331,6 +331,8 @@ fn Findings.summary(self, pipe_count: Int) -> Text {
   "\n{text}.\n"
 }
 
+fn singly_spaced(line: Str) -> Text { line.words().list().join(" ") }
+
 // Returns the lines under each heading, sorted and singly spaced, without workings or reasons.
 fn outline(text: Str) -> Map<Text, List<Text>> {
   var sections = Map<Text, List<Text>>(), heading = ""
@@ -341,7 +343,7 @@ fn outline(text: Str) -> Map<Text, List<Text>> {
       sections[heading] = []
     } else {
       kept = if heading == problems_heading { line.cut(':').0 } else { line }
-      sections[heading].push(kept.words().list().join(" "))
+      sections[heading].push(singly_spaced(kept))
       sections[heading].sort()
     }
   }

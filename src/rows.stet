@@ -3,9 +3,9 @@
 // Each line is split into cells by itself. Ordinary CSV lets a quoted cell run over several lines,
 // and then two stray quote marks make one remark of all the rows between them.
 import scan
-import unicode
 import ./mistake { Mistake }
 import ./source
+import ./spaces
 
 pub data Row { cells: Map<Text, Text>, line: Int }  // Blank cells and remarks are left out.
 
@@ -88,7 +88,7 @@ fn split_cells(written: Str, line: Int) -> List<Text> {
   var input = scan.new(written), cells = List<Text>()
   loop {
     cell = next_cell(edit input) catch bad { fail Mistake { line, message: bad.message } }
-    cells.push(unicode.trim(cell))
+    cells.push(spaces.trim(cell))
     if not input.eat(",") { return cells }
   }
 }
@@ -97,6 +97,7 @@ const ends_unquoted = ascii_set(",\"\r")
 
 // Reads as far as the next cell's comma, or the end of the line.
 fn next_cell(edit input: scan.Scanner) -> Text {
+  skip_spaces(edit input)
   is_quoted = input.peek_byte() == '"'
   cell: Text = if is_quoted {
     quoted_cell(edit input)
@@ -104,11 +105,16 @@ fn next_cell(edit input: scan.Scanner) -> Text {
     input.eat_until_one_of(ends_unquoted)
   }
 
+  skip_spaces(edit input)
   match input.peek_byte() {
     none | some(',') => cell
     some('\r') => fail BadCell.bare_cr
     else => fail if is_quoted { BadCell.text_after_quote } else { BadCell.bare_quote }
   }
+}
+
+fn skip_spaces(edit input: scan.Scanner) {
+  _ = input.eat_chars_while(c => spaces.is_space(c) and c != '\r')
 }
 
 // Some spreadsheets end a row with just a CR, so quotes can't reach past one of those either.

@@ -158,3 +158,21 @@ test "a line is split as the csv library splits it, or refused for the same reas
     expect split_cells(written, 1) == expected[0].map(cell => Text(cell.trim()))
   }
 }
+
+test "only spaces may stand outside a quoted cell, and a CR isn't one" {
+  expect split_cells("\u{200b} \"a\u{200b}b\"\t\u{feff},", 1) == ["a\u{200b}b", ""]
+  expect split_cells(each(`"a" b`, `"a" "b"`, "\"a\"\u{200d}"), 7) fails Mistake {
+    line: 7,
+    message: "there's text after a cell's closing quote",
+  }
+
+  expect split_cells(each(`b "a"`, `4" `, "\u{200d}\"a\""), 7) fails Mistake {
+    line: 7,
+    message: "an unquoted cell contains a quote",
+  }
+
+  expect split_cells(each("\ra", "a\r,b", "\r\"a\"", "\"a\" \r"), 7) fails Mistake {
+    line: 7,
+    message: "a CR isn't followed by an LF",
+  }
+}

@@ -1,5 +1,4 @@
 // The contractor's rules file: the kinds of pipe, and the formulas for each.
-import unicode
 import ./catalog
 import ./effort { Effort }
 import ./formula { Formula }
@@ -8,6 +7,7 @@ import ./mistake { Mistake }
 import ./number { Places }
 import ./parser
 import ./source { Block, Statement }
+import ./spaces
 
 pub data Rules { library: Library, kinds: List<Kind> = [], columns: List<Column> = [] }
 
@@ -226,14 +226,14 @@ fn Kind.add_material(edit self, take statement: Statement, known: Library) -> Me
 // Returns the material's name, which has no spaces at its ends or just inside a brace, and its
 // label.
 fn read_title(title: Str, line: Int, known: Library) -> (Text, List<Piece>) {
-  var name = "", label = List<Piece>(), rest = unicode.trim(title)
+  var name = "", label = List<Piece>(), rest = spaces.trim(title)
   loop {
     (words, opened) = rest.cut('{')
     name.add(words)
     label.push(:words(words))
     (inside, closed) = (opened else return (name, label)).cut('}')
     rest = closed else fail Mistake { line, message: "a brace isn't closed" }
-    written = unicode.trim(inside)
+    written = spaces.trim(inside)
     statement = source.fragment(written, line)
       else fail Mistake { line, message: "these braces are empty" }
     name.add("\{{written}}")

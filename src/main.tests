@@ -1046,3 +1046,23 @@ test "no space around a cell or a label counts, even one that can't be seen" wit
     """
   expect_quote(formulas, pipes, packs, CommandResult { stdout })
 }
+
+test "blank rows may come before the heading" with scenarios {
+  packs = ",,\r\n{no_packs}\r\ntile,m,roll,900,1800\r\ntile,m,coil,75,190\r\n"
+  stdout = """
+    ORDER
+    tile: need 900 m, spare 0 m
+      1 x roll at 1800.00 = 1800.00
+
+    TOTAL 1800.00
+
+    1 pipe. Checks: 0 passed, 0 failed.
+
+    """
+  expect_quote(tile_rules, ",,,\n \n{one_main}", packs, CommandResult { stdout })
+}
+
+test "a message counts the blank rows before the heading" with scenarios {
+  pipes = ",,,,\npipe,kind,into,length,# remarks\nM1,main,,100,\"wet\nin spring\"\n"
+  expect_report(tile_rules, pipes, refused("plan:3: {unclosed}"))
+}

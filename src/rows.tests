@@ -176,3 +176,31 @@ test "only spaces may stand outside a quoted cell, and a CR isn't one" {
     message: "a CR isn't followed by an LF",
   }
 }
+
+test "blank rows only change the line in a message" (seed: u64) {
+  var rng = random.new(seed), lines = List<Text>(), new_lines = List<Int>()
+  file = each(File.all)
+  plain = file.draw_rows(edit rng).map(cells => plain_line(cells))
+  for line in plain {
+    lines.append(draw_blank_lines(edit rng))
+    lines.push(line)
+    new_lines.push(lines.size)
+  }
+
+  lines.append(draw_blank_lines(edit rng))
+  expect file.answer(lines) == match file.answer(plain) {
+    :refused(mistake) => Answer.refused(Mistake { ..mistake, line: new_lines[mistake.line - 1] })
+    accepted => accepted
+  }
+}
+
+test "a file of blank rows is an empty one" (seed: u64) {
+  var rng = random.new(seed)
+  file = each(File.all)
+  expect file.answer(draw_blank_lines(edit rng)) == file.answer([])
+}
+
+fn draw_blank_lines(edit rng: Rng) -> List<Text> {
+  widths = List.filled_by(rng.below(3), _ => rng.below(9))
+  widths.map(width => spaced_line(edit rng, List.filled(width, Text(""))))
+}

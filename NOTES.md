@@ -23,6 +23,8 @@
     quote gives that pack.
 11. In a plan or a price list that's accepted, every line under the heading is exactly one pipe or
     pack, with that line's own cells, unless it's blank or has only remarks.
+12. Adding blank rows, or spaces around cells, never changes an answer, apart from the line in a
+    message.
 
 ## Other rules
 - The program has no units, so the formulas decide whether a length is in metres or in feet.
@@ -34,8 +36,8 @@
   other line break stands inside a line, even in a comment.
 - A plan or a price list is refused for a CR with no LF after it, even in a quoted remark, where it
   could hide a row.
-- A plan or a price list may have blank rows, rows with only remarks, and empty columns with no
-  heading. A price list needs its heading, even if it has no rows.
+- A plan or a price list may have empty columns with no heading, and rows with only remarks under
+  the heading. A price list needs its heading, even if it has no rows.
 - A price list's numbers are written as a plan's are, so `6.10` and `2E2` will do. They're never
   rounded.
 - A catalog's cells have spaces between them, and a minus sign has none after it.

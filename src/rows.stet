@@ -13,12 +13,15 @@ pub fn Row.mistake(self, take message: Text) -> Mistake { Mistake { line: @line,
 
 pub type Reader { lines: List<Str>, heading_line: Size, columns: List<Text> }
 
-// Reads the heading. Returns none if the file is empty.
+// Reads the heading, which is the first row that isn't blank. Returns none if they all are.
 pub fn open(text: Str) -> Reader? {
   lines = text.lines()
-  index = try lines.find_where(written => not written.is_empty())
-  columns = split_cells(lines[index], index + 1)
-  Reader { lines, heading_line: index + 1, columns }
+  for line in 1..=lines.size {
+    columns = split_cells(lines[line - 1], line)
+    if not is_blank(columns) { return Reader { lines, heading_line: line, columns } }
+  }
+
+  none
 }
 
 // `objection` is asked about each column that isn't required, and says why if it's unknown.
@@ -51,7 +54,7 @@ pub fn Reader.for_each(self, handle: fn(Row) fails Mistake) {
 // Returns none if the line is blank, or has only remarks.
 fn Reader.row(self, line: Int) -> Row? {
   cells = split_cells(@lines[line - 1], line)
-  if cells.all(cell => cell.is_empty()) { return none }
+  if is_blank(cells) { return none }
 
   var row = Row { cells: Map(), line }
   if cells.size != @columns.size {
@@ -74,6 +77,7 @@ fn Reader.row(self, line: Int) -> Row? {
   if row.cells.is_empty() { none } else { row }
 }
 
+fn is_blank(cells: [Text]) -> Bool { cells.all(cell => cell.is_empty()) }
 fn is_remark(column: Str) -> Bool { column.starts_with("#") }
 
 table BadCell      | message: Str {

@@ -1,9 +1,7 @@
 # Notes
 
 ## Open questions about the spec
-- How should `quote --csv` say that an order is incomplete? The ticket leaves out every line that
-  said so, and the sum of `cost` would then pass for the whole bid, against rule 5. So for now such
-  an order, and no other, ends with a row that begins `INCOMPLETE` and has `#N/A` as its cost.
+None.
 
 ## Rules that must always hold
 1. Each attribute of each pipe is computed at most once, and only after all that its formula reads.

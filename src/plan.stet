@@ -18,9 +18,24 @@ pub data Pipe {
 const layout_columns: List<Text> = ["pipe", "kind", "into"]
 
 pub fn read(text: Str, rules: Rules) -> Plan {
+  // Each row is exactly one pipe, which is read from that row alone.
+  claim if succeeds {
+    rows.open(text) returns some(file)
+      and result.pipes.map(pipe => pipe.line) == file.body().filter(line => file.has_row(line))
+      and every pipe in result.pipes { is_read_from(file, rules, pipe) }
+  }
+
+  reader = rows.open(text) else fail describe(:no_pipes, [])
+  reader.check_heading(layout_columns, column => objection(column, rules))
+
   var pipes = List<Pipe>(), targets = List<Text?>(), numbers = Map<Text, Size>()
   gaps = rules.kinds.map(kind => kind.gap())
-  for_each_row(text, rules, row => {
+  body = reader.body()
+  for done, line in body {
+    invariant pipes.map(pipe => pipe.line) == body[..done].filter(it => reader.has_row(it))
+    invariant every pipe in pipes { is_read_from(reader, rules, pipe) }
+
+    row = reader.row(line) else continue
     pipe = read_pipe(row, rules)
     if gaps[pipe.kind] is some(gap) {
       fail row.mistake("{pipe.name} can't be of this kind, as {gap.message}")
@@ -33,7 +48,7 @@ pub fn read(text: Str, rules: Rules) -> Plan {
     numbers[pipe.name] = pipes.size
     targets.push(row.cells.get("into"))
     pipes.push(pipe)
-  })
+  }
 
   var below = List<Size?>()
   for at, pipe in pipes {
@@ -52,13 +67,11 @@ pub fn read(text: Str, rules: Rules) -> Plan {
   Plan { pipes, tree }
 }
 
-pub fn Plan.find_pipe(self, name: Str) -> Size? { @pipes.find_where(pipe => pipe.name == name) }
-
-fn for_each_row(text: Str, rules: Rules, handle: fn(Row) fails Mistake) {
-  reader = rows.open(text) else return
-  reader.check_heading(layout_columns, column => objection(column, rules))
-  reader.for_each(handle)
+spec fn is_read_from(reader: rows.Reader, rules: Rules, pipe: Pipe) -> Bool {
+  reader.row(pipe.line) returns some(row) and read_pipe(row, rules) returns own and pipe == own
 }
+
+pub fn Plan.find_pipe(self, name: Str) -> Size? { @pipes.find_where(pipe => pipe.name == name) }
 
 // An unknown column is refused, since a misspelled one would silently leave a default in force.
 fn objection(column: Str, rules: Rules) -> Text? {

@@ -14,11 +14,23 @@ pub type Prices { by_material: Map<(Text, Text), List<Pack>> }
 const columns: List<Text> = ["material", "unit", "pack", "holds", "price"]
 
 pub fn read(text: Str) -> Prices {
+  // There are as many packs as rows, and each row's is listed under its own material and unit.
+  claim if succeeds {
+    rows.open(text) returns some(file)
+      and result.pack_count() == file.body().count(line => file.has_row(line))
+      and every line in file.body() { result.has_pack_of(file, line) }
+  }
+
   reader = rows.open(text) else fail Mistake { line: 1, message: "the price list has no heading" }
   reader.check_heading(columns, column => "a price list has no column called {column}")
 
   var prices = Prices { by_material: Map() }, lines = Map<(Text, Text, Text), Int>()
-  reader.for_each(row => {
+  body = reader.body()
+  for done, line in body {
+    invariant prices.pack_count() == body[..done].count(it => reader.has_row(it))
+    invariant every earlier in body[..done] { prices.has_pack_of(reader, earlier) }
+
+    row = reader.row(line) else continue
     label = filled(row, "material")
     unit: Text = row.cells.get("unit") else ""
     pack = read_pack(row)
@@ -28,9 +40,21 @@ pub fn read(text: Str) -> Prices {
 
     lines[(label, unit, pack.name)] = row.line
     prices.by_material.get_or_insert((label, unit), []).push(pack)
-  })
+  }
 
   prices
+}
+
+spec fn Prices.pack_count(self) -> Int { @by_material.values().sum(packs => packs.size) }
+
+spec fn Prices.has_pack_of(self, reader: rows.Reader, line: Int) -> Bool {
+  if reader.has_row(line) {
+    reader.row(line) returns some(row)
+      and row.cells.get("material") is some(label)
+      and read_pack(row) returns pack
+      and @by_material.get((label, row.cells.get("unit") else "")) is some(packs)
+      and packs.has(pack)
+  }
 }
 
 // Returns a material's packs, in the order that they're listed.

@@ -15,13 +15,28 @@ pub type Reader { lines: List<Str>, heading_line: Size, columns: List<Text> }
 
 // Reads the heading, which is the first row that isn't blank. Returns none if they all are.
 pub fn open(text: Str) -> Reader? {
+  claim if succeeds and result is some(reader) {
+    reader.lines == text.lines()
+      and reader.columns == split_cells(reader.lines[reader.heading_line - 1], reader.heading_line)
+      and not is_blank(reader.columns)
+      and every above in 1..reader.heading_line { is_blank_line(reader.lines, above) }
+  }
+
   lines = text.lines()
   for line in 1..=lines.size {
+    invariant every above in 1..line { is_blank_line(lines, above) }
+
     columns = split_cells(lines[line - 1], line)
     if not is_blank(columns) { return Reader { lines, heading_line: line, columns } }
   }
 
   none
+}
+
+spec fn is_blank_line(lines: [Str], line: Int) -> Bool {
+  1 <= line <= lines.size
+    and split_cells(lines[line - 1], line) returns cells
+    and every cell in cells { cell.size == 0 }
 }
 
 // `objection` is asked about each column that isn't required, and says why if it's unknown.
@@ -45,14 +60,38 @@ pub fn Reader.check_heading(self, required: [Text], objection: fn(Str) -> Text?)
   }
 }
 
-pub fn Reader.for_each(self, handle: fn(Row) fails Mistake) {
-  for line in @heading_line + 1..=@lines.size {
-    if @row(line) is some(row) { handle(row) }
-  }
+// Returns the numbers of the lines under the heading.
+pub fn Reader.body(self) -> List<Int> {
+  claim result == range_list(@heading_line + 1, @lines.size + 1)
+
+  List.filled_by(@lines.size - @heading_line, at => @heading_line + 1 + at)
+}
+
+pub spec fn Reader.has_row(self, line: Int) -> Bool {
+  1 <= line <= @lines.size and @row(line) returns some(_)
 }
 
 // Returns none if the line is blank, or has only remarks.
-fn Reader.row(self, line: Int) -> Row? {
+pub fn Reader.row(self, line: Int) -> Row? {
+  // The row has each of its own line's cells that isn't blank or a remark, and no others.
+  spec own = split_cells(@lines[line - 1], line)
+  claim if succeeds {
+    every at, cell in own {
+      cell.size == 0
+        or (at < @columns.size
+          and (@columns[at].starts_with("#")
+            or (result is some(found) and found.cells.has(@columns[at]))))
+    }
+  }
+
+  claim if succeeds and result is some(found) {
+    found.line == line and found.cells.size > 0 and every column, cell in found.cells {
+      cell.size > 0
+        and not column.starts_with("#")
+        and any at in 0..@columns.size { @columns[at] == column and own.get(at) == cell }
+    }
+  }
+
   cells = split_cells(@lines[line - 1], line)
   if is_blank(cells) { return none }
 

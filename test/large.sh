@@ -37,6 +37,19 @@ for shape in 'i - 1' '0' 'int((i - 1) / 2)'; do
   grep -qx 'P7.whole = 10000' out
 done
 
+# Blank rows and spaces change nothing, and ditto marks at the very end are refused at their line.
+"$PROGRAM" report rules plan > plain
+awk -v count=$count '
+  BEGIN { for (i = 0; i < count; i++) print ",," }
+  { gsub(/,/, "\" , \""); print " \"" $0 "\" \n " }' plan > spaced
+"$PROGRAM" report rules spaced > out
+cmp plain out
+printf 'A,tile,P0,"\nB,tile,P0,"\n' >> spaced
+code=0
+"$PROGRAM" report rules spaced > out 2> err || code=$?
+[ "$code" = 2 ]
+grep -q "spaced:$((3 * count + 3)): .* a cell has to be on one line" err
+
 # A circle that could go the whole length of a main and back is shown in a few lines.
 write_plan 'i - 1'
 sed 's/upstream = length/upstream = whole + length/' rules > circular

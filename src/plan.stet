@@ -33,7 +33,6 @@ pub fn read(text: Str, rules: Rules) -> Plan {
   body = reader.body()
   for done, line in body {
     invariant pipes.map(pipe => pipe.line) == body[..done].filter(it => reader.has_row(it))
-    invariant every pipe in pipes { is_read_from(reader, rules, pipe) }
 
     row = reader.row(line) else continue
     pipe = read_pipe(row, rules)

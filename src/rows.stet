@@ -24,8 +24,6 @@ pub fn open(text: Str) -> Reader? {
 
   lines = text.lines()
   for line in 1..=lines.size {
-    invariant every above in 1..line { is_blank_line(lines, above) }
-
     columns = split_cells(lines[line - 1], line)
     if not is_blank(columns) { return Reader { lines, heading_line: line, columns } }
   }

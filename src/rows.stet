@@ -18,7 +18,7 @@ pub fn open(text: Str) -> Reader? {
   claim if succeeds and result is some(reader) {
     reader.lines == text.lines()
       and reader.columns == split_cells(reader.lines[reader.heading_line - 1], reader.heading_line)
-      and not is_blank(reader.columns)
+      and not is_blank_line(reader.lines, reader.heading_line)
       and every above in 1..reader.heading_line { is_blank_line(reader.lines, above) }
   }
 

@@ -2,10 +2,31 @@
 import server/scenarios { CommandResult, run_command, start_command }
 import ./samples { five_pipes, unclosed }
 
-// Runs a test's commands on a machine that has the files `rules` and `plan`.
-fn with_files(rules_text: Str, plan_text: Str = five_pipes, scene: fn()) {
-  scenarios.run(main, autostart: false, files: [("rules", rules_text), ("plan", plan_text)], scene)
+const no_packs = "material,unit,pack,holds,price"
+
+// The text of each file. Commands call them `rules`, `plan` and `prices`.
+data Job { rules: Text, plan: Text = five_pipes, prices: Text = no_packs }
+
+// Runs a test's steps on a machine that has the job's files.
+fn Job.with_files(self, steps: fn()) {
+  scenarios.run(
+    main,
+    autostart: false,
+    files: [("rules", @rules), ("plan", @plan), ("prices", @prices)],
+    steps,
+  )
 }
+
+fn Job.run(self, command: Str) -> CommandResult {
+  var ended: CommandResult? = none
+  @with_files(() => { ended = run_command(command) })
+  ended else panic("the command was run")
+}
+
+fn Job.report(self) -> CommandResult { @run("report rules plan") }
+fn Job.explain(self, figure: Str) -> CommandResult { @run("explain rules plan {figure}") }
+fn Job.quote(self) -> CommandResult { @run("quote rules plan prices") }
+fn Job.quote_csv(self) -> CommandResult { @run("quote rules plan prices --csv") }
 
 fn refused(message: Str) -> CommandResult {
   CommandResult { exit_code: 2, stderr: "drains: {message}\n" }
@@ -20,47 +41,44 @@ const gathering = """
   """
 
 test "the table has a row for each pipe" with scenarios {
-  with_files(gathering, () => {
-    expect run_command("report rules plan") == CommandResult {
-      stdout: """
-        PIPES
-        pipe  kind  into      area  depth
-        L1    tile  B            1   0.91
-        A     tile  (outlet)    31   2.00
-        L2    tile  B            2   1.41
-        B     tile  A           11   1.91
-        L3    tile  A            4   1.75
+  expect Job { rules: gathering }.report() == CommandResult {
+    stdout: """
+      PIPES
+      pipe  kind  into      area  depth
+      L1    tile  B            1   0.91
+      A     tile  (outlet)    31   2.00
+      L2    tile  B            2   1.41
+      B     tile  A           11   1.91
+      L3    tile  A            4   1.75
 
-        5 pipes. Checks: 0 passed, 0 failed.
+      5 pipes. Checks: 0 passed, 0 failed.
 
-        """,
-    }
-  })
+      """,
+  }
 }
 
 test "a figure that can't be worked out is marked, and its cause is listed" with scenarios {
-  with_files(gathering, "pipe,kind,into,own\nA,tile,,1\nB,tile,A,0\nC,tile,B,0", () => {
-    expect run_command("report rules plan") == CommandResult {
-      exit_code: 1,
-      stdout: """
-        PIPES
-        pipe  kind  into      area  depth
-        A     tile  (outlet)     1   2.00
-        B     tile  A            0      ?
-        C     tile  B            0      ?
+  job = Job { rules: gathering, plan: "pipe,kind,into,own\nA,tile,,1\nB,tile,A,0\nC,tile,B,0" }
+  expect job.report() == CommandResult {
+    exit_code: 1,
+    stdout: """
+      PIPES
+      pipe  kind  into      area  depth
+      A     tile  (outlet)     1   2.00
+      B     tile  A            0      ?
+      C     tile  B            0      ?
 
-        COULDN'T BE WORKED OUT
-        B.depth: it divides by zero
-          depth = if at_outlet then 2 else below.depth - 1 / area = if no then ... else 2 - 1 / 0 = ?
-          area = own + sum(above.area) = 0 + sum(C: 0) = 0
-          from the plan: own = 0
-          from other pipes: A.depth = 2, C.area = 0
+      COULDN'T BE WORKED OUT
+      B.depth: it divides by zero
+        depth = if at_outlet then 2 else below.depth - 1 / area = if no then ... else 2 - 1 / 0 = ?
+        area = own + sum(above.area) = 0 + sum(C: 0) = 0
+        from the plan: own = 0
+        from other pipes: A.depth = 2, C.area = 0
 
-        3 pipes. Checks: 0 passed, 0 failed. 1 figure couldn't be worked out.
+      3 pipes. Checks: 0 passed, 0 failed. 1 figure couldn't be worked out.
 
-        """,
-    }
-  })
+      """,
+  }
 }
 
 test "a circle is shown as a path through the field" with scenarios {
@@ -71,78 +89,67 @@ test "a circle is shown as a path through the field" with scenarios {
       depth = if at_outlet then 2 else below.cover
       cover = size / 10
     """
-  with_files(circular, () => {
-    expect run_command("report rules plan") == refused("""
-      the formulas go round in a circle, through L2 -> B -> L2
-        L2.depth  needs B.cover, below it   line 4: depth = if at_outlet then 2 else below.cover
-        B.cover   needs B.size              line 5: cover = size / 10
-        B.size    needs L2.depth, above it  line 3: size = own + sum(above.depth)
-      """)
-  })
+  expect Job { rules: circular }.report() == refused("""
+    the formulas go round in a circle, through L2 -> B -> L2
+      L2.depth  needs B.cover, below it   line 4: depth = if at_outlet then 2 else below.cover
+      B.cover   needs B.size              line 5: cover = size / 10
+      B.size    needs L2.depth, above it  line 3: size = own + sum(above.depth)
+    """)
 }
 
 test "a circle within one pipe counts, even on the side of an `if` that isn't taken"
     with scenarios {
-  with_files("kind tile\n  input own\n  x = if yes then 1 else x", () => {
-    expect run_command("report rules plan") == refused("""
-      the formulas go round in a circle, at L1
-        L1.x  needs L1.x  line 3: x = if yes then 1 else x
-      """)
-  })
+  job = Job { rules: "kind tile\n  input own\n  x = if yes then 1 else x" }
+  expect job.report() == refused("""
+    the formulas go round in a circle, at L1
+      L1.x  needs L1.x  line 3: x = if yes then 1 else x
+    """)
 }
 
 test "a circle stops `explain` too, unless a value in the plan breaks it" with scenarios {
   circular = "kind tile\n  input own\n  input x = y\n  y = x + own"
-  with_files(circular, "pipe,kind,into,own,x\nA,tile,,1,", () => {
-    stopped = run_command("explain rules plan A own")
-    expect stopped.exit_code == 2 and stopped.stdout == "" and stopped.stderr.contains("a circle")
+  stopped = Job { rules: circular, plan: "pipe,kind,into,own,x\nA,tile,,1," }.explain("A own")
+  expect stopped.exit_code == 2 and stopped.stdout == "" and stopped.stderr.contains("a circle")
 
-    scenarios.write_file("plan", "pipe,kind,into,own,x\nA,tile,,1,5")
-    expect run_command("explain rules plan A y").stdout.starts_with("A.y = 6\n")
-  })
+  broken = Job { rules: circular, plan: "pipe,kind,into,own,x\nA,tile,,1,5" }
+  expect broken.explain("A y").stdout.starts_with("A.y = 6\n")
 }
 
 test "one figure can be explained" with scenarios {
-  with_files(gathering, () => {
-    expect run_command("explain rules plan B area") == CommandResult {
-      stdout: """
-        B.area = 11
-          area = own + sum(above.area) = 8 + sum(L1: 1, L2: 2) = 11
-          from the plan: own = 8
-          from other pipes: L1.area = 1, L2.area = 2
+  job = Job { rules: gathering }
+  expect job.explain("B area") == CommandResult {
+    stdout: """
+      B.area = 11
+        area = own + sum(above.area) = 8 + sum(L1: 1, L2: 2) = 11
+        from the plan: own = 8
+        from other pipes: L1.area = 1, L2.area = 2
 
-        """,
-    }
+      """,
+  }
 
-    expect run_command("explain rules plan B area --all").stdout.contains("L2.own = 2")
-    expect run_command("explain rules plan Z area") == refused("the plan has no pipe called Z")
-    expect run_command("explain rules plan B size")
-      == refused("B has no size. It has: own, area, depth")
-  })
+  expect job.explain("B area --all").stdout.contains("L2.own = 2")
+  expect job.explain("Z area") == refused("the plan has no pipe called Z")
+  expect job.explain("B size") == refused("B has no size. It has: own, area, depth")
 }
 
 test "explaining an unknown figure names its cause" with scenarios {
-  with_files(gathering, "pipe,kind,into,own\nA,tile,,1\nB,tile,A,0\nC,tile,B,0", () => {
-    explained = run_command("explain rules plan C depth")
-    expect explained.exit_code == 1
-    expect explained.stdout.starts_with(
-      "C.depth: depends on B.depth, which couldn't be worked out\n"
-    )
-  })
+  job = Job { rules: gathering, plan: "pipe,kind,into,own\nA,tile,,1\nB,tile,A,0\nC,tile,B,0" }
+  explained = job.explain("C depth")
+  expect explained.exit_code == 1
+  expect explained.stdout.starts_with("C.depth: depends on B.depth, which couldn't be worked out\n")
 }
 
 test "a mistake is reported with its file and line" with scenarios {
-  with_files(gathering, "pipe,kind,into,own\nA,tile,,", () => {
-    expect run_command("report rules plan") == refused("plan:2: A needs a value for own")
-    expect run_command("report plan rules").stderr.starts_with("drains: plan:1: expected `kind`")
-    expect run_command("report rules x") == refused(`"x": no such file or folder`)
-    expect run_command("report rules").exit_code == 2
-    expect run_command("--help").stdout.contains("usage")
-  })
+  job = Job { rules: gathering, plan: "pipe,kind,into,own\nA,tile,," }
+  expect job.report() == refused("plan:2: A needs a value for own")
+  expect job.run("report plan rules").stderr.starts_with("drains: plan:1: expected `kind`")
+  expect job.run("report rules x") == refused(`"x": no such file or folder`)
+  expect job.run("report rules").exit_code == 2
+  expect job.run("--help").stdout.contains("usage")
 }
 
 test "a reader that goes away ends the tool with 141" with scenarios {
-  with_files(gathering, () => {
+  Job { rules: gathering }.with_files(() => {
     process = start_command("report rules plan")
     process.close_output()
     expect process.wait_for_exit(1m) == 141
@@ -154,11 +161,9 @@ const example_plan: [u8] = embed "../examples/quarter.csv"
 const example_report: [u8] = embed "../examples/quarter.txt"
 
 test "the example gives the report that's kept beside it" with scenarios {
-  with_files(example_rules.utf8_lossy(), example_plan.utf8_lossy(), () => {
-    expect run_command("report rules plan")
-      == CommandResult { exit_code: 1, stdout: example_report.utf8_lossy() }
-    expect run_command("explain rules plan L6 depth_high --all").exit_code == 0
-  })
+  job = Job { rules: example_rules.utf8_lossy(), plan: example_plan.utf8_lossy() }
+  expect job.report() == CommandResult { exit_code: 1, stdout: example_report.utf8_lossy() }
+  expect job.explain("L6 depth_high --all").exit_code == 0
 }
 
 test "a failed check opens its call" with scenarios {
@@ -169,26 +174,25 @@ test "a failed check opens its call" with scenarios {
       input depth
       check "enough cover": deep_enough(depth, 100)
     """
-  with_files(formulas, "pipe,kind,into,depth\nL1,lateral,,1.1\nL2,lateral,L1,0.75", () => {
-    expect run_command("report rules plan") == CommandResult {
-      exit_code: 1,
-      stdout: """
-        PIPES
-        pipe  kind     into      depth
-        L1    lateral  (outlet)    1.1
-        L2    lateral  L1         0.75
+  job = Job { rules: formulas, plan: "pipe,kind,into,depth\nL1,lateral,,1.1\nL2,lateral,L1,0.75" }
+  expect job.report() == CommandResult {
+    exit_code: 1,
+    stdout: """
+      PIPES
+      pipe  kind     into      depth
+      L1    lateral  (outlet)    1.1
+      L2    lateral  L1         0.75
 
-        FAILED CHECKS
-        L2: enough cover
-          deep_enough(depth, 100) = deep_enough(0.75, 100) = no
-            deep_enough(0.75, 100): d - mm / 1000 >= least -> 0.75 - 100 / 1000 >= 0.7 -> 0.65 >= 0.7 -> no
-          from the plan: depth = 0.75
+      FAILED CHECKS
+      L2: enough cover
+        deep_enough(depth, 100) = deep_enough(0.75, 100) = no
+          deep_enough(0.75, 100): d - mm / 1000 >= least -> 0.75 - 100 / 1000 >= 0.7 -> 0.65 >= 0.7 -> no
+        from the plan: depth = 0.75
 
-        2 pipes. Checks: 1 passed, 1 failed.
+      2 pipes. Checks: 1 passed, 1 failed.
 
-        """,
-    }
-  })
+      """,
+  }
 }
 
 test "a lookup inside a function lists the sizes that it tried" with scenarios {
@@ -204,29 +208,28 @@ test "a lookup inside a function lists the sizes that it tried" with scenarios {
       input area
       size = pick(litres(area))
     """
-  with_files(formulas, "pipe,kind,into,area\nM1,main,,4.32\nM2,main,M1,2.16", () => {
-    expect run_command("report rules plan") == CommandResult {
-      exit_code: 1,
-      stdout: """
-        PIPES
-        pipe  kind  into      area  size
-        M1    main  (outlet)  4.32     ?
-        M2    main  M1        2.16   150
+  job = Job { rules: formulas, plan: "pipe,kind,into,area\nM1,main,,4.32\nM2,main,M1,2.16" }
+  expect job.report() == CommandResult {
+    exit_code: 1,
+    stdout: """
+      PIPES
+      pipe  kind  into      area  size
+      M1    main  (outlet)  4.32     ?
+      M2    main  M1        2.16   150
 
-        COULDN'T BE WORKED OUT
-        M1.size: no size of tile qualifies
-          size = pick(litres(area)) = pick(litres(4.32)) = ?
-            litres(4.32): hectares * rate / 8.64 = 4.32 * 10 / 8.64 = 5
-            pick(5): smallest tile where tile.carries >= q = ?
-              tile 100: 1.4 >= 5 -> no
-              tile 150: 4.2 >= 5 -> no
-          from the plan: area = 4.32
+      COULDN'T BE WORKED OUT
+      M1.size: no size of tile qualifies
+        size = pick(litres(area)) = pick(litres(4.32)) = ?
+          litres(4.32): hectares * rate / 8.64 = 4.32 * 10 / 8.64 = 5
+          pick(5): smallest tile where tile.carries >= q = ?
+            tile 100: 1.4 >= 5 -> no
+            tile 150: 4.2 >= 5 -> no
+        from the plan: area = 4.32
 
-        2 pipes. Checks: 0 passed, 0 failed. 1 figure couldn't be worked out.
+      2 pipes. Checks: 0 passed, 0 failed. 1 figure couldn't be worked out.
 
-        """,
-    }
-  })
+      """,
+  }
 }
 
 test "a size tried opens a call that comes to yes or no, but not to a number" with scenarios {
@@ -243,22 +246,21 @@ test "a size tried opens a call that comes to yes or no, but not to a number" wi
       input area
       size = smallest tile where fits(tile.bore, litres(area))
     """
-  with_files(formulas, "pipe,kind,into,area\nM1,main,,2.16", () => {
-    expect run_command("explain rules plan M1 size") == CommandResult {
-      stdout: """
-        M1.size = 150
-          size = smallest tile where fits(tile.bore, litres(area)) = 150
-            tile 100: fits(102, litres(2.16)) -> no
-              fits(102, 2.5): carries(bore) >= q -> carries(102) >= 2.5 -> 2.04 >= 2.5 -> no
-                carries(102): bore / 50 = 102 / 50 = 2.04
-            tile 150: fits(152, litres(2.16)) -> yes
-              fits(152, 2.5): carries(bore) >= q -> carries(152) >= 2.5 -> 3.04 >= 2.5 -> yes
-                carries(152): bore / 50 = 152 / 50 = 3.04
-          from the plan: area = 2.16
+  job = Job { rules: formulas, plan: "pipe,kind,into,area\nM1,main,,2.16" }
+  expect job.explain("M1 size") == CommandResult {
+    stdout: """
+      M1.size = 150
+        size = smallest tile where fits(tile.bore, litres(area)) = 150
+          tile 100: fits(102, litres(2.16)) -> no
+            fits(102, 2.5): carries(bore) >= q -> carries(102) >= 2.5 -> 2.04 >= 2.5 -> no
+              carries(102): bore / 50 = 102 / 50 = 2.04
+          tile 150: fits(152, litres(2.16)) -> yes
+            fits(152, 2.5): carries(bore) >= q -> carries(152) >= 2.5 -> 3.04 >= 2.5 -> yes
+              carries(152): bore / 50 = 152 / 50 = 3.04
+        from the plan: area = 2.16
 
-        """,
-    }
-  })
+      """,
+  }
 }
 
 test "a long opened call takes a line for each step" with scenarios {
@@ -274,27 +276,26 @@ test "a long opened call takes a line for each step" with scenarios {
       input flow
       check "carries its flow": capacity(tile[size].bore, grade) >= flow
     """
-  with_files(formulas, "pipe,kind,into,size,grade,flow\nM1,main,,100,0.001,2", () => {
-    expect run_command("report rules plan") == CommandResult {
-      exit_code: 1,
-      stdout: """
-        PIPES
-        pipe  kind  into      size  grade  flow
-        M1    main  (outlet)   100  0.001     2
+  job = Job { rules: formulas, plan: "pipe,kind,into,size,grade,flow\nM1,main,,100,0.001,2" }
+  expect job.report() == CommandResult {
+    exit_code: 1,
+    stdout: """
+      PIPES
+      pipe  kind  into      size  grade  flow
+      M1    main  (outlet)   100  0.001     2
 
-        FAILED CHECKS
-        M1: carries its flow
-          capacity(tile[size].bore, grade) >= flow -> capacity(102, 0.001) >= 2 -> 1.399213364 >= 2 -> no
-            capacity(102, 0.001): 311.7 / roughness * (bore / 1000) ^ (8 / 3) * sqrt(slope)
-                                = 311.7 / 0.016 * (102 / 1000) ^ (8 / 3) * sqrt(0.001)
-                                = 1.399213364
-          from the plan: size = 100, grade = 0.001, flow = 2
+      FAILED CHECKS
+      M1: carries its flow
+        capacity(tile[size].bore, grade) >= flow -> capacity(102, 0.001) >= 2 -> 1.399213364 >= 2 -> no
+          capacity(102, 0.001): 311.7 / roughness * (bore / 1000) ^ (8 / 3) * sqrt(slope)
+                              = 311.7 / 0.016 * (102 / 1000) ^ (8 / 3) * sqrt(0.001)
+                              = 1.399213364
+        from the plan: size = 100, grade = 0.001, flow = 2
 
-        1 pipe. Checks: 0 passed, 1 failed.
+      1 pipe. Checks: 0 passed, 1 failed.
 
-        """,
-    }
-  })
+      """,
+  }
 }
 
 test "calls are opened three deep" with scenarios {
@@ -307,19 +308,18 @@ test "calls are opened three deep" with scenarios {
       input fall
       x = a(fall)
     """
-  with_files(formulas, "pipe,kind,into,fall\nM1,main,,-2", () => {
-    expect run_command("explain rules plan M1 x") == CommandResult {
-      stdout: """
-        M1.x = 13
-          x = a(fall) = a((-2)) = 13
-            a(-2): b(n) + 1 = b((-2)) + 1 = 13
-              b(-2): c(n) * 2 = c((-2)) * 2 = 12
-                c(-2): d(n) - n = d((-2)) - (-2) = 6
-          from the plan: fall = -2
+  job = Job { rules: formulas, plan: "pipe,kind,into,fall\nM1,main,,-2" }
+  expect job.explain("M1 x") == CommandResult {
+    stdout: """
+      M1.x = 13
+        x = a(fall) = a((-2)) = 13
+          a(-2): b(n) + 1 = b((-2)) + 1 = 13
+            b(-2): c(n) * 2 = c((-2)) * 2 = 12
+              c(-2): d(n) - n = d((-2)) - (-2) = 6
+        from the plan: fall = -2
 
-        """,
-    }
-  })
+      """,
+  }
 }
 
 test "an opened call has its exact answer, and a term or an untaken side stays shut"
@@ -331,21 +331,20 @@ test "an opened call has its exact answer, and a term or an untaken side stays s
       input own
       x = highest(twice(above.own), twice(own)) + (if at_outlet then scaled(own / 3) else twice(7))
     """
-  with_files(formulas, "pipe,kind,into,own\nM1,main,,1\nM2,main,M1,4", () => {
-    expect run_command("explain rules plan M1 x") == CommandResult {
-      stdout: """
-        M1.x = 1008
-          x = highest(twice(above.own), twice(own)) + (if at_outlet then scaled(own / 3) else twice(7))
-            = highest(M2: 8, twice(1)) + (if yes then scaled(1 / 3) else ...)
-            = 1008
-            twice(1): n * 2 = 1 * 2 = 2
-            scaled(0.333333333): n * 3000 = 0.333333333 * 3000 = 1000
-          from the plan: own = 1
-          from other pipes: M2.own = 4
+  job = Job { rules: formulas, plan: "pipe,kind,into,own\nM1,main,,1\nM2,main,M1,4" }
+  expect job.explain("M1 x") == CommandResult {
+    stdout: """
+      M1.x = 1008
+        x = highest(twice(above.own), twice(own)) + (if at_outlet then scaled(own / 3) else twice(7))
+          = highest(M2: 8, twice(1)) + (if yes then scaled(1 / 3) else ...)
+          = 1008
+          twice(1): n * 2 = 1 * 2 = 2
+          scaled(0.333333333): n * 3000 = 0.333333333 * 3000 = 1000
+        from the plan: own = 1
+        from other pipes: M2.own = 4
 
-        """,
-    }
-  })
+      """,
+  }
 }
 
 test "a call with no answer is opened, unless an argument has none" with scenarios {
@@ -358,46 +357,49 @@ test "a call with no answer is opened, unless an argument has none" with scenari
       grade = slope(fall, length)
       steepest = percent(highest(above.grade, grade))
     """
-  with_files(formulas, "pipe,kind,into,fall,length\nM1,main,,0.3,120\nM2,main,M1,0.2,0", () => {
-    expect run_command("explain rules plan M1 steepest --all") == CommandResult {
-      exit_code: 1,
-      stdout: """
-        M1.steepest: depends on M2.grade, which couldn't be worked out
-          steepest = percent(highest(above.grade, grade)) = percent(highest(M2: ?, 0.0025)) = ?
-          M2.grade = slope(fall, length) = slope(0.2, 0) = ?
-            slope(0.2, 0): rise / run = 0.2 / 0 = ?
-          grade = slope(fall, length) = slope(0.3, 120) = 0.0025
-            slope(0.3, 120): rise / run = 0.3 / 120 = 0.0025
-          from the plan: M2.fall = 0.2, M2.length = 0, fall = 0.3, length = 120
+  job = Job {
+    rules: formulas,
+    plan: "pipe,kind,into,fall,length\nM1,main,,0.3,120\nM2,main,M1,0.2,0",
+  }
 
-        """,
-    }
-  })
+  expect job.explain("M1 steepest --all") == CommandResult {
+    exit_code: 1,
+    stdout: """
+      M1.steepest: depends on M2.grade, which couldn't be worked out
+        steepest = percent(highest(above.grade, grade)) = percent(highest(M2: ?, 0.0025)) = ?
+        M2.grade = slope(fall, length) = slope(0.2, 0) = ?
+          slope(0.2, 0): rise / run = 0.2 / 0 = ?
+        grade = slope(fall, length) = slope(0.3, 120) = 0.0025
+          slope(0.3, 120): rise / run = 0.3 / 120 = 0.0025
+        from the plan: M2.fall = 0.2, M2.length = 0, fall = 0.3, length = 120
+
+      """,
+  }
 }
 
-// Runs `quote` on these three files.
-fn expect_quote(rules_text: Str, plan_text: Str, prices_text: Str, expected: CommandResult) {
-  with_files(rules_text, plan_text, () => {
-    scenarios.write_file("prices", prices_text)
-    expect run_command("quote rules plan prices") == expected
-  })
-}
-
-test "a quote orders whole packs, and gives the total" with scenarios {
-  formulas = """
+const laterals = Job {
+  rules: """
     kind lateral
       input length
       check "short enough": length <= 500
       material "100 mm tile" in m = length
       material "end cap" = if branches == 0 then 1 else 0
-    """
-  pipes = "pipe,kind,into,length\nL1,lateral,,260\nL2,lateral,L1,380\nL3,lateral,L1,360\n"
-  packs = """
+    """,
+  plan: """
+    pipe,kind,into,length
+    L1,lateral,,260
+    L2,lateral,L1,380
+    L3,lateral,L1,360
+    """,
+  prices: """
     material,unit,pack,holds,price
     100 mm tile,m,roll,900,1800
     100 mm tile,m,coil,75,190
     end cap,,each,1,3.25
-    """
+    """,
+}
+
+test "a quote orders whole packs, and gives the total" with scenarios {
   stdout = """
     ORDER
     100 mm tile: need 1000 m, spare 50 m
@@ -411,7 +413,7 @@ test "a quote orders whole packs, and gives the total" with scenarios {
     3 pipes. Checks: 3 passed, 0 failed.
 
     """
-  expect_quote(formulas, pipes, packs, CommandResult { stdout })
+  expect laterals.quote() == CommandResult { stdout }
 }
 
 test "a quote buys the cheapest mix of each material" with scenarios {
@@ -463,7 +465,7 @@ test "a quote buys the cheapest mix of each material" with scenarios {
     5 pipes. Checks: 0 passed, 0 failed.
 
     """
-  expect_quote(formulas, pipes, packs, CommandResult { stdout })
+  expect Job { rules: formulas, plan: pipes, prices: packs }.quote() == CommandResult { stdout }
 }
 
 test "tied mixes go by spare, and then by the price list's order" with scenarios {
@@ -504,7 +506,7 @@ test "tied mixes go by spare, and then by the price list's order" with scenarios
     1 pipe. Checks: 0 passed, 0 failed.
 
     """
-  expect_quote(formulas, pipes, packs, CommandResult { stdout })
+  expect Job { rules: formulas, plan: pipes, prices: packs }.quote() == CommandResult { stdout }
 }
 
 test "a need is rounded up to a tenth, and may be nothing" with scenarios {
@@ -541,7 +543,7 @@ test "a need is rounded up to a tenth, and may be nothing" with scenarios {
     3 pipes. Checks: 0 passed, 0 failed.
 
     """
-  expect_quote(formulas, pipes, packs, CommandResult { stdout })
+  expect Job { rules: formulas, plan: pipes, prices: packs }.quote() == CommandResult { stdout }
 }
 
 test "a quote has no total if a material has no price or can't be ordered" with scenarios {
@@ -576,7 +578,8 @@ test "a quote has no total if a material has no price or can't be ordered" with 
     2 pipes. Checks: 0 passed, 0 failed. 1 figure couldn't be worked out.
 
     """
-  expect_quote(formulas, pipes, packs, CommandResult { exit_code: 1, stdout })
+  expect Job { rules: formulas, plan: pipes, prices: packs }.quote()
+    == CommandResult { exit_code: 1, stdout }
 }
 
 test "a quote has no total if the report's materials are incomplete" with scenarios {
@@ -610,7 +613,8 @@ test "a quote has no total if the report's materials are incomplete" with scenar
     3 pipes. Checks: 0 passed, 0 failed. 1 figure couldn't be worked out.
 
     """
-  expect_quote(formulas, pipes, packs, CommandResult { exit_code: 1, stdout })
+  expect Job { rules: formulas, plan: pipes, prices: packs }.quote()
+    == CommandResult { exit_code: 1, stdout }
 }
 
 test "a failed check or an unused unknown figure leaves the total" with scenarios {
@@ -638,99 +642,75 @@ test "a failed check or an unused unknown figure leaves the total" with scenario
     2 pipes. Checks: 1 passed, 1 failed. 1 figure couldn't be worked out.
 
     """
-  expect_quote(formulas, pipes, packs, CommandResult { exit_code: 1, stdout })
+  expect Job { rules: formulas, plan: pipes, prices: packs }.quote()
+    == CommandResult { exit_code: 1, stdout }
 }
 
 test "a mistake in a row that the field doesn't need stops a quote" with scenarios {
-  formulas = """
+  packs = "{laterals.prices}\nriser,,each,1,48\nriser,,each,1,52"
+  expect Job { ..laterals, prices: packs }.quote()
+    == refused("prices:6: the pack each of riser is already on line 5")
+}
+
+const socked = Job {
+  rules: """
     kind lateral
       input length
-      check "short enough": length <= 500
-      material "100 mm tile" in m = length
-      material "end cap" = if branches == 0 then 1 else 0
-    """
-  pipes = "pipe,kind,into,length\nL1,lateral,,260\nL2,lateral,L1,380\nL3,lateral,L1,360\n"
-  packs = """
+      input sock as text = ""
+      material "\{sock} tile" in m = length
+
+    kind main
+      input length
+      material "tile " in m = length
+
+    show length
+    """,
+  plan: """
+    pipe,kind,into,length,sock
+    L1,lateral,M1,40,
+    L2,lateral,M1,50,socked
+    M1,main,,30,
+    """,
+  prices: """
     material,unit,pack,holds,price
-    100 mm tile,m,roll,900,1800
-    100 mm tile,m,coil,75,190
-    end cap,,each,1,3.25
-    riser,,each,1,48
-    riser,,each,1,52
-    """
-  expect_quote(
-    formulas,
-    pipes,
-    packs,
-    refused("prices:6: the pack each of riser is already on line 5"),
-  )
+    tile,m,coil,75,190
+    socked tile,m,coil,75,240
+    """,
 }
-
-const socked_rules = """
-  kind lateral
-    input length
-    input sock as text = ""
-    material "\{sock} tile" in m = length
-
-  kind main
-    input length
-    material "tile " in m = length
-
-  show length
-  """
-
-const socked_plan = """
-  pipe,kind,into,length,sock
-  L1,lateral,M1,40,
-  L2,lateral,M1,50,socked
-  M1,main,,30,
-  """
-
-const socked_prices = """
-  material,unit,pack,holds,price
-  tile,m,coil,75,190
-  socked tile,m,coil,75,240
-  """
 
 test "labels that differ only by spaces at their ends are one material" with scenarios {
-  with_files(socked_rules, socked_plan, () => {
-    expect run_command("report rules plan") == CommandResult {
-      stdout: """
-        PIPES
-        pipe  kind     into      length
-        L1    lateral  M1            40
-        L2    lateral  M1            50
-        M1    main     (outlet)      30
+  expect socked.report() == CommandResult {
+    stdout: """
+      PIPES
+      pipe  kind     into      length
+      L1    lateral  M1            40
+      L2    lateral  M1            50
+      M1    main     (outlet)      30
 
-        MATERIALS
-        socked tile  50  m
-        tile         70  m
+      MATERIALS
+      socked tile  50  m
+      tile         70  m
 
-        3 pipes. Checks: 0 passed, 0 failed.
+      3 pipes. Checks: 0 passed, 0 failed.
 
-        """,
-    }
+      """,
+  }
 
-    scenarios.write_file("prices", socked_prices)
-    quoted = run_command("quote rules plan prices")
-    expect quoted.exit_code == 0
-    expect quoted.stdout.contains("\ntile: need 70 m, spare 5 m\n  1 x coil at 190.00 = 190.00\n")
-  })
+  quoted = socked.quote()
+  expect quoted.exit_code == 0
+  expect quoted.stdout.contains("\ntile: need 70 m, spare 5 m\n  1 x coil at 190.00 = 190.00\n")
 }
-
-const no_packs = "material,unit,pack,holds,price"
 
 test "a field with no materials has a total of nothing" with scenarios {
   stdout = "ORDER\n\nTOTAL 0.00\n\n5 pipes. Checks: 0 passed, 0 failed.\n"
-  expect_quote(gathering, five_pipes, no_packs, CommandResult { stdout })
+  expect Job { rules: gathering }.quote() == CommandResult { stdout }
 }
 
 test "a quote ends as a report does, for a mistake, a circle or a closed pipe" with scenarios {
   command = each("quote rules plan prices", "quote rules plan prices --csv")
-  with_files(gathering, () => {
-    expect run_command(command) == refused(`"prices": no such file or folder`)
+  Job { rules: gathering }.with_files(() => {
+    expect run_command(command.replace("prices", "x")) == refused(`"x": no such file or folder`)
 
-    scenarios.write_file("prices", no_packs)
     process = start_command(command)
     process.close_output()
     expect process.wait_for_exit(1m) == 141
@@ -747,43 +727,14 @@ const example_prices: [u8] = embed "../examples/prices.csv"
 const example_quote: [u8] = embed "../examples/quote.txt"
 
 test "the example gives the quote that's kept beside it" with scenarios {
-  expect_quote(
-    example_rules.utf8_lossy(),
-    example_plan.utf8_lossy(),
-    example_prices.utf8_lossy(),
-    CommandResult { exit_code: 1, stdout: example_quote.utf8_lossy() },
-  )
+  job = Job {
+    rules: example_rules.utf8_lossy(),
+    plan: example_plan.utf8_lossy(),
+    prices: example_prices.utf8_lossy(),
+  }
+
+  expect job.quote() == CommandResult { exit_code: 1, stdout: example_quote.utf8_lossy() }
 }
-
-// Runs `quote --csv` on these three files.
-fn expect_rows(rules_text: Str, plan_text: Str, prices_text: Str, expected: CommandResult) {
-  with_files(rules_text, plan_text, () => {
-    scenarios.write_file("prices", prices_text)
-    expect run_command("quote rules plan prices --csv") == expected
-  })
-}
-
-const lateral_rules = """
-  kind lateral
-    input length
-    check "short enough": length <= 500
-    material "100 mm tile" in m = length
-    material "end cap" = if branches == 0 then 1 else 0
-  """
-
-const lateral_plan = """
-  pipe,kind,into,length
-  L1,lateral,,260
-  L2,lateral,L1,380
-  L3,lateral,L1,360
-  """
-
-const lateral_prices = """
-  material,unit,pack,holds,price
-  100 mm tile,m,roll,900,1800
-  100 mm tile,m,coil,75,190
-  end cap,,each,1,3.25
-  """
 
 test "--csv gives a row for each kind of pack that's bought" with scenarios {
   stdout = """
@@ -793,7 +744,7 @@ test "--csv gives a row for each kind of pack that's bought" with scenarios {
     end cap,,each,2,3.25,6.50
 
     """
-  expect_rows(lateral_rules, lateral_plan, lateral_prices, CommandResult { stdout })
+  expect laterals.quote_csv() == CommandResult { stdout }
 }
 
 test "--csv has the plain quote's order" with scenarios {
@@ -821,7 +772,7 @@ test "--csv has the plain quote's order" with scenarios {
     300 mm tile,m,stick,10,210.50,2105.00
 
     """
-  expect_rows(formulas, pipes, packs, CommandResult { stdout })
+  expect Job { rules: formulas, plan: pipes, prices: packs }.quote_csv() == CommandResult { stdout }
 }
 
 test "--csv quotes a cell only if it has a comma or a quote mark" with scenarios {
@@ -848,21 +799,23 @@ test "--csv quotes a cell only if it has a comma or a quote mark" with scenarios
     tape (2 in),ft,free roll,1,0.00,0.00
 
     """
-  expect_rows(formulas, pipes, packs, CommandResult { stdout })
+  expect Job { rules: formulas, plan: pipes, prices: packs }.quote_csv() == CommandResult { stdout }
 }
 
 test "--csv leaves any other name as it is" with scenarios {
   name = each("=1+1", "-", "@home", "#4", "1/2", "007", "\\.", "a;b", "ea\u{feff}ch", "bo\u{ee}te")
-  expect_rows(
-    "kind main\n  material \"{name}\" = 1",
-    "pipe,kind,into\nM1,main,",
-    "{no_packs}\n{name},,{name},1,2",
-    CommandResult { stdout: "material,unit,pack,count,price,cost\n{name},,{name},1,2.00,2.00\n" },
-  )
+  job = Job {
+    rules: "kind main\n  material \"{name}\" = 1",
+    plan: "pipe,kind,into\nM1,main,",
+    prices: "{no_packs}\n{name},,{name},1,2",
+  }
+
+  expect job.quote_csv()
+    == CommandResult { stdout: "material,unit,pack,count,price,cost\n{name},,{name},1,2.00,2.00\n" }
 }
 
 test "--csv exits with 1 for a failed check, and has no row for a deduction" with scenarios {
-  formulas = "{lateral_rules}\n  material \"gravel\" in t = -2\n"
+  formulas = "{laterals.rules}\n  material \"gravel\" in t = -2\n"
   pipes = "pipe,kind,into,length\nL1,lateral,,600\n"
   stdout = """
     material,unit,pack,count,price,cost
@@ -870,25 +823,22 @@ test "--csv exits with 1 for a failed check, and has no row for a deduction" wit
     end cap,,each,1,3.25,3.25
 
     """
-  expect_rows(formulas, pipes, lateral_prices, CommandResult { exit_code: 1, stdout })
+  expect Job { ..laterals, rules: formulas, plan: pipes }.quote_csv()
+    == CommandResult { exit_code: 1, stdout }
 }
 
 test "--csv gives only the heading if the job needs nothing" with scenarios {
   formulas = "kind old\n  input length\n  material \"100 mm tile\" in m = 0 - length\n"
   pipes = "pipe,kind,into,length\nL1,old,,40\n"
   stdout = "material,unit,pack,count,price,cost\n"
-  expect_rows(formulas, pipes, lateral_prices, CommandResult { stdout })
+  expect Job { ..laterals, rules: formulas, plan: pipes }.quote_csv() == CommandResult { stdout }
 }
 
 test "--csv prints nothing if the price list has a mistake" with scenarios {
-  expect_rows(
-    lateral_rules,
-    lateral_plan,
-    lateral_prices.replace("3.25", "3.255"),
-    refused(
+  expect Job { ..laterals, prices: laterals.prices.replace("3.25", "3.255") }.quote_csv()
+    == refused(
       `prices:4: the price is "3.255", which isn't from 0 to 1,000,000 with no fraction of a cent`
-    ),
-  )
+    )
 }
 
 test "--csv has one row for labels that differ only by spaces at their ends" with scenarios {
@@ -898,7 +848,7 @@ test "--csv has one row for labels that differ only by spaces at their ends" wit
     tile,m,coil,1,190.00,190.00
 
     """
-  expect_rows(socked_rules, socked_plan, socked_prices, CommandResult { stdout })
+  expect socked.quote_csv() == CommandResult { stdout }
 }
 
 const incomplete_row = "INCOMPLETE (run without --csv to see why),,,,,#N/A\n"
@@ -920,14 +870,14 @@ test "--csv orders the rest of an incomplete order, and says that it's short" wi
     end cap,,each,2,3.25,6.50
     {incomplete_row}
     """
-  formulas = "{lateral_rules}\n  material {trouble}"
-  expect_rows(formulas, lateral_plan, lateral_prices, CommandResult { exit_code: 1, stdout })
+  formulas = "{laterals.rules}\n  material {trouble}"
+  expect Job { ..laterals, rules: formulas }.quote_csv() == CommandResult { exit_code: 1, stdout }
 }
 
 test "with --csv, a job that has no prices doesn't look like one that needs nothing"
     with scenarios {
   stdout = "material,unit,pack,count,price,cost\n{incomplete_row}"
-  expect_rows(lateral_rules, lateral_plan, no_packs, CommandResult { exit_code: 1, stdout })
+  expect Job { ..laterals, prices: no_packs }.quote_csv() == CommandResult { exit_code: 1, stdout }
 }
 
 const tile_rules = """
@@ -940,10 +890,6 @@ const tile_rules = """
 
 const one_main = "pipe,kind,into,length\nM1,main,,900\n"
 
-fn expect_report(rules_text: Str, plan_text: Str, expected: CommandResult) {
-  with_files(rules_text, plan_text, () => { expect run_command("report rules plan") == expected })
-}
-
 test "ditto marks don't lose a pipe, whatever the cells before them" with scenarios {
   pipes = """
     pipe,# note,kind,into,length
@@ -953,7 +899,7 @@ test "ditto marks don't lose a pipe, whatever the cells before them" with scenar
     L3,",lateral,M1,360
 
     """
-  expect_report(tile_rules, pipes, refused("plan:4: {unclosed}"))
+  expect Job { rules: tile_rules, plan: pipes }.report() == refused("plan:4: {unclosed}")
 }
 
 test "an unclosed remark in the heading doesn't lose a pack" with scenarios {
@@ -963,7 +909,8 @@ test "an unclosed remark in the heading doesn't lose a pack" with scenarios {
     tile,m,coil,75,190,
 
     """
-  expect_quote(tile_rules, one_main, packs, refused("prices:1: {unclosed}"))
+  expect Job { rules: tile_rules, plan: one_main, prices: packs }.quote()
+    == refused("prices:1: {unclosed}")
 }
 
 test "an unclosed remark with a comma in it doesn't lose a pack" with scenarios {
@@ -973,16 +920,14 @@ test "an unclosed remark with a comma in it doesn't lose a pack" with scenarios 
     fits 4",tile,m,coil,75,190
 
     """
-  expect_quote(tile_rules, one_main, packs, refused("prices:2: {unclosed}"))
+  expect Job { rules: tile_rules, plan: one_main, prices: packs }.quote()
+    == refused("prices:2: {unclosed}")
 }
 
 test "1,000 isn't taken for two numbers" with scenarios {
-  expect_report(
-    tile_rules.replace("m = length", "m = min(length, 1,000)"),
-    one_main,
-    refused(
-      "rules:4: 1,000 could be one number or two, so leave out the comma, or put a space after it"
-    ),
+  job = Job { rules: tile_rules.replace("m = length", "m = min(length, 1,000)"), plan: one_main }
+  expect job.report() == refused(
+    "rules:4: 1,000 could be one number or two, so leave out the comma, or put a space after it"
   )
 }
 
@@ -1014,7 +959,7 @@ test "`like` doesn't double a material over a space" with scenarios {
     1 pipe. Checks: 0 passed, 0 failed.
 
     """
-  expect_report(formulas, one_main, CommandResult { stdout })
+  expect Job { rules: formulas, plan: one_main }.report() == CommandResult { stdout }
 }
 
 test "no space around a cell or a label counts, even one that can't be seen" with scenarios {
@@ -1044,7 +989,7 @@ test "no space around a cell or a label counts, even one that can't be seen" wit
     4 pipes. Checks: 0 passed, 0 failed.
 
     """
-  expect_quote(formulas, pipes, packs, CommandResult { stdout })
+  expect Job { rules: formulas, plan: pipes, prices: packs }.quote() == CommandResult { stdout }
 }
 
 test "blank rows may come before the heading" with scenarios {
@@ -1059,10 +1004,11 @@ test "blank rows may come before the heading" with scenarios {
     1 pipe. Checks: 0 passed, 0 failed.
 
     """
-  expect_quote(tile_rules, ",,,\n \n{one_main}", packs, CommandResult { stdout })
+  expect Job { rules: tile_rules, plan: ",,,\n \n{one_main}", prices: packs }.quote()
+    == CommandResult { stdout }
 }
 
 test "a message counts the blank rows before the heading" with scenarios {
   pipes = ",,,,\npipe,kind,into,length,# remarks\nM1,main,,100,\"wet\nin spring\"\n"
-  expect_report(tile_rules, pipes, refused("plan:3: {unclosed}"))
+  expect Job { rules: tile_rules, plan: pipes }.report() == refused("plan:3: {unclosed}")
 }

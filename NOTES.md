@@ -64,8 +64,8 @@ These are the ones that neither SPEC.md nor README.md gives.
 - Tables give 3 decimal places unless `show` says otherwise, and more if it takes more to give 3
   digits. With no `show`, the table of pipes has every attribute. In it, `-` means that the pipe's
   kind has no such attribute.
-- Materials are listed in the order that their names first come in the rules, and then by the
-  figures in their labels. Names are compared for that just as they are for `like`.
+- Materials are listed in the order that their names first come in the rules, then by the figures in
+  their labels, and then by label and unit. Names are compared for that just as they are for `like`.
 - A negative quantity is a deduction. A need below zero is rounded up too, so -4.55 is shown as
   -4.5, and -0.05 as 0.
 - The report's last line only counts the unknown figures where trouble starts.

@@ -63,3 +63,20 @@ pub const laterals = Job {
     end cap,,each,1,3.25
     """,
 }
+
+// No size carries the flow of M1.
+pub const overloaded = Job {
+  rules: """
+    catalog tile
+      size carries
+      100 1.4
+    kind main
+      input flow
+      size = smallest tile where tile.carries >= flow
+      check "fits the plough": size <= 200
+      material "\{size} mm tile" in m = 100
+    show size
+    """,
+  plan: "pipe,kind,into,flow\nM1,main,,2\nM2,main,M1,1.4\n",
+  prices: "material,unit,pack,holds,price\n100 mm tile,m,coil,75,190\n",
+}

@@ -1,5 +1,5 @@
 // Formulas that go round in a circle.
-import server/scenarios
+import server/scenarios { CommandResult }
 import ../main { Job, refused }
 
 test "a circle is shown as a path through the field" with scenarios {
@@ -34,4 +34,33 @@ test "a circle stops `explain` too, unless a value in the plan breaks it" with s
 
   broken = Job { rules: circular, plan: "pipe,kind,into,own,x\nA,tile,,1,5" }
   expect broken.explain("A y").stdout.starts_with("A.y = 6\n")
+}
+
+test "a value in the plan breaks a circle between two pipes" with scenarios {
+  job = Job {
+    rules: """
+      kind main
+        input own
+        size = own + sum(above.depth)
+        input depth = if at_outlet then 2 else below.size / 10
+      show size, depth to 2
+      """,
+    plan: "pipe,kind,into,own,depth\nM1,main,,3,\nM2,main,M1,1,\n",
+  }
+
+  stopped = job.report()
+  expect stopped.exit_code == 2 and stopped.stdout == ""
+  expect stopped.stderr.contains("needs M1.size, below it")
+
+  surveyed = Job { ..job, plan: "pipe,kind,into,own,depth\nM1,main,,3,\nM2,main,M1,1,1.5\n" }
+  stdout = """
+    PIPES
+    pipe  kind  into      size  depth
+    M1    main  (outlet)   4.5   2.00
+    M2    main  M1           1   1.50
+
+    2 pipes. Checks: 0 passed, 0 failed.
+
+    """
+  expect surveyed.report() == CommandResult { stdout }
 }

@@ -91,3 +91,40 @@ test "`like` doesn't double a material over a space" with scenarios {
     """
   expect Job { rules: formulas, plan: one_main }.report() == CommandResult { stdout }
 }
+
+test "a material's labels are listed by their figures, and then by their words" with scenarios {
+  job = Job {
+    rules: """
+      kind main
+        input size
+        input wall as text
+        material "\{wall} \{size} mm tile" in m = 10
+        material "cap" = 1
+      show size
+      """,
+    plan: """
+      pipe,kind,into,size,wall
+      M1,main,,100,solid
+      M2,main,M1,100,perforated
+      M3,main,M2,75,solid
+      """,
+  }
+
+  stdout = """
+    PIPES
+    pipe  kind  into      size
+    M1    main  (outlet)   100
+    M2    main  M1         100
+    M3    main  M2          75
+
+    MATERIALS
+    solid 75 mm tile        10  m
+    perforated 100 mm tile  10  m
+    solid 100 mm tile       10  m
+    cap                      3
+
+    3 pipes. Checks: 0 passed, 0 failed.
+
+    """
+  expect job.report() == CommandResult { stdout }
+}

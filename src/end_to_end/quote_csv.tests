@@ -1,6 +1,6 @@
 // The rows that `quote --csv` prints.
 import server/scenarios { CommandResult }
-import ../main { Job, laterals, no_packs }
+import ../main { Job, laterals, no_packs, overloaded }
 
 test "--csv gives a row for each kind of pack that's bought" with scenarios {
   stdout = """
@@ -127,4 +127,14 @@ test "with --csv, a job that has no prices doesn't look like one that needs noth
     with scenarios {
   stdout = "material,unit,pack,count,price,cost\n{incomplete_row}"
   expect Job { ..laterals, prices: no_packs }.quote_csv() == CommandResult { exit_code: 1, stdout }
+}
+
+test "--csv says that it's short if no size qualifies for a pipe" with scenarios {
+  stdout = """
+    material,unit,pack,count,price,cost
+    100 mm tile,m,coil,2,190.00,380.00
+    INCOMPLETE (run without --csv to see why),,,,,#N/A
+
+    """
+  expect overloaded.quote_csv() == CommandResult { exit_code: 1, stdout }
 }

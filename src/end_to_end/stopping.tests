@@ -11,6 +11,12 @@ test "a mistake is reported with its file and line" with scenarios {
   expect job.run("--help").stdout.contains("usage")
 }
 
+test "a plan is refused if some of its water goes round in a ring" with scenarios {
+  pipes = "pipe,kind,into,length\nM1,main,,100\nM2,main,M3,90\nM3,main,M2,80\n"
+  expect Job { rules: "kind main\n  input length\n", plan: pipes }.report()
+    == refused("plan:3: the water never reaches the outlet: M2 -> M3 -> M2")
+}
+
 test "a mistake in a row that the field doesn't need stops a quote" with scenarios {
   packs = "{laterals.prices}\nriser,,each,1,48\nriser,,each,1,52"
   expect Job { ..laterals, prices: packs }.quote()

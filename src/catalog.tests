@@ -1,9 +1,8 @@
+import ./samples { every_typing, refusal_of }
+
 fn listed(lines: Str) -> Catalog { read(source.blocks("catalog tile\n{lines}")[0]) }
 
-fn refusal(lines: Str) -> Text {
-  _ = listed(lines) catch mistake { return "{mistake.line}: {mistake.message}" }
-  "accepted"
-}
+fn refusal(lines: Str) -> Text { refusal_of(() => listed(lines)) }
 
 test "the smallest size is picked from rows in any order" {
   tile = listed("  size label  lap\n   200 \"8 in\" -1\n  1000 \"40 in\" yes\n   150 \"6 in\" .5")
@@ -31,7 +30,7 @@ test "a slip of the finger isn't read as other figures" {
 }
 
 test "a row's cells are just the words that a reader sees" {
-  for row in every_row(6) {
+  for row in every_typing(["1", ".", "-", " "], 6) {
     words = row.words().list()
     figures = words.filter_map(word => number.read(word)).map(figure => Value.number(figure))
     is_readable = words.size == 2 and figures.size == 2
@@ -42,9 +41,4 @@ test "a row's cells are just the words that a reader sees" {
 
     expect is_readable and tile.rows[0].cells == figures
   }
-}
-
-fn every_row(length: Int) -> List<Text> {
-  if length == 0 { return [""] }
-  every_row(length - 1).flat_map(start => ["1", ".", "-", " "].map(key => "{start}{key}"))
 }

@@ -1,14 +1,12 @@
 import ./rules
+import ./samples { refusal_of }
 
 fn parsed(text: Str) -> Formula {
   known = rules.read("kind a\ncatalog tile\n  size bore\n  100 98").library
   parse(source.blocks(text)[0].joined(), known)
 }
 
-fn refusal(text: Str) -> Text {
-  _ = parsed(text) catch mistake { return mistake.message }
-  "accepted"
-}
+fn refusal(text: Str) -> Text { refusal_of(() => parsed(text)).trim_prefix("1: ") }
 
 // Shows the grouping, with brackets around each operation.
 fn grouped(expr: Expr) -> Text {

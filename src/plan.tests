@@ -1,4 +1,4 @@
-import ./samples { unclosed }
+import ./samples { refusal_of, unclosed }
 
 const kinds = """
   kind base
@@ -11,10 +11,7 @@ const kinds = """
     grade = 0.002
   """
 
-fn refusal(text: Str) -> Text {
-  _ = read(text, rules.read(kinds)) catch mistake { return "{mistake.line}: {mistake.message}" }
-  "accepted"
-}
+fn refusal(text: Str) -> Text { refusal_of(() => read(text, rules.read(kinds))) }
 
 fn row_refusal(rows: Str) -> Text { refusal("pipe,kind,into,length,grade\n{rows}") }
 

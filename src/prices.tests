@@ -1,11 +1,8 @@
-import ./samples { unclosed }
+import ./samples { refusal_of, unclosed }
 
 const heading = "material,unit,pack,holds,price"
 
-fn refusal(text: Str) -> Text {
-  _ = read(text) catch mistake { return "{mistake.line}: {mistake.message}" }
-  "accepted"
-}
+fn refusal(text: Str) -> Text { refusal_of(() => read(text)) }
 
 fn row_refusal(lines: Str) -> Text { refusal("{heading}\n{lines}") }
 

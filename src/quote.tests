@@ -1,7 +1,7 @@
 import csv
 import random { Rng }
 import ./field { Field }
-import ./samples { field_of }
+import ./samples { field_of, pick }
 
 // Names are made of these, which are what a CSV writer or a spreadsheet might trip on.
 const scraps: List<Text> = [
@@ -19,8 +19,6 @@ const scraps: List<Text> = [
   "\u{e9}",
   "\u{feff}",
 ]
-
-fn pick(edit rng: Rng, choices: [Text]) -> Text { choices[rng.below(choices.size)] }
 
 fn make_name(edit rng: Rng) -> Text {
   var name = ""

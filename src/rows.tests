@@ -4,7 +4,7 @@ import random { Rng }
 import ./plan
 import ./prices
 import ./rules
-import ./samples { draw_spaces }
+import ./samples { draw_spaces, every_typing }
 
 table File   | heading: Str {
   plan       | "pipe,kind,into,length,soil"
@@ -141,13 +141,8 @@ test "spaces around cells never change an answer" (seed: u64) {
     == file.answer(drawn.map(cells => plain_line(cells)))
 }
 
-fn every_line(length: Int) -> List<Text> {
-  if length == 0 { return [""] }
-  every_line(length - 1).flat_map(start => ["a", ",", "\"", " "].map(key => "{start}{key}"))
-}
-
 test "a line is split as the csv library splits it, or refused for the same reason" {
-  for written in every_line(each(1..=7)) {
+  for written in every_typing(["a", ",", "\"", " "], each(1..=7)) {
     strict = csv.repair(written, ',', csv.Leniency { trim_around_quotes: true })
     expected = csv.rows(strict, ',') catch error {
       bad = BadCell.from_name(error.kind.name) else panic("only a quote mark can be wrong here")

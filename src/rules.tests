@@ -1,10 +1,7 @@
 import random { Rng }
-import ./samples { draw_spaces }
+import ./samples { draw_spaces, pick, refusal_of }
 
-fn refusal(text: Str) -> Text {
-  _ = read(text) catch mistake { return "{mistake.line}: {mistake.message}" }
-  "accepted"
-}
+fn refusal(text: Str) -> Text { refusal_of(() => read(text)) }
 
 fn formula_of(kind: Kind, name: Str) -> Text? { (try kind.attribute(name)?.formula).expr.written() }
 
@@ -171,7 +168,7 @@ fn spaced_out(edit rng: Rng, name: Str) -> Text {
 
 test "two materials are one just if their names differ by spaces that don't count" (seed: u64) {
   var rng = random.new(seed)
-  name = material_names[rng.below(material_names.size)]
+  name = pick(edit rng, material_names)
   for other in material_names {
     (first, second) = (spaced_out(edit rng, name), spaced_out(edit rng, other))
     parent = "kind a\n  x = 1\n  material \"{first}\" in m = 100"

@@ -1,6 +1,7 @@
 // Small fields, and what else the other tests share.
 import random { Rng }
 import ./field { Field }
+import ./mistake { Mistake }
 import ./plan
 import ./rules
 
@@ -21,8 +22,22 @@ pub fn field_of(rules_text: Str, plan_text: Str = five_pipes) -> Field {
   Field.new(known, plan.read(plan_text, known))
 }
 
+// Returns the line and the message of the mistake that `reading` finds, or "accepted".
+pub fn refusal_of<T>(reading: fn() -> T fails Mistake) -> Text {
+  _ = reading() catch mistake { return "{mistake.line}: {mistake.message}" }
+  "accepted"
+}
+
+// Returns every way to press `length` of these keys.
+pub fn every_typing(keys: [Text], length: Int) -> List<Text> {
+  if length == 0 { return [""] }
+  every_typing(keys, length - 1).flat_map(start => keys.map(key => "{start}{key}"))
+}
+
+pub fn pick(edit rng: Rng, choices: [Text]) -> Text { choices[rng.below(choices.size)] }
+
 // Returns up to two spaces, of the sorts that get typed or pasted.
 pub fn draw_spaces(edit rng: Rng) -> Text {
-  sorts = [" ", "\u{a0}", "\u{202f}", "\u{3000}", "\u{200b}", "\u{feff}"]
-  List.filled_by(rng.below(3), _ => sorts[rng.below(sorts.size)]).join("")
+  sorts: List<Text> = [" ", "\u{a0}", "\u{202f}", "\u{3000}", "\u{200b}", "\u{feff}"]
+  List.filled_by(rng.below(3), _ => pick(edit rng, sorts)).join("")
 }

@@ -1,6 +1,6 @@
 // Makes up rules and plans for reference.tests, as data and as the text of the two files.
 import random { Rng }
-import ./samples { draw_spaces }
+import ./samples { draw_spaces, pick }
 
 pub type Term =
   | word(Text)  // a literal, a setting, a parameter or a column of the row that's being tried
@@ -65,7 +65,6 @@ fn make_functions() -> Map<Text, Function> {
 
 fn of_n(take body: Term) -> Function { Function { parameters: ["n"], body } }
 
-fn pick(edit rng: Rng, choices: [Text]) -> Text { choices[rng.below(choices.size)] }
 fn one_in(edit rng: Rng, count: Int) -> Bool { rng.below(count) == 0 }
 
 // Where a term stands. It mostly reads the names before `rank`, and that name itself only from one

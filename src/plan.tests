@@ -76,37 +76,6 @@ test "even a harmless remark has to be on one line" {
     == "2: {unclosed}"
 }
 
-table Remark | typed: Str             | is_stray: Bool {
-  blank      | ""                     | false
-  a_kind     | "main"                 | false
-  two_lines  | "\"wet,\nstony, low\"" | true
-  ditto      | "\""                   | true
-  unclosed   | "\"wet"                | true
-  inches     | "6\""                  | true
-}
-
-fn with_remark(cells: Str, remark: Str, column: Int) -> Text {
-  var row = cells.split(',').map(cell => Text(cell))
-  row.insert(column, remark)
-  "{row.join(",")}\n"
-}
-
-test "a plan has every pipe that was typed, or is refused" (remarks: List<Remark>) {
-  column = each(0..=4)
-  var text =
-    with_remark("pipe,kind,into,length", "#", column) + with_remark("M,main,,1", "", column)
-  for at, remark in remarks {
-    text.add(with_remark("L{at},lateral,M,1", remark.typed, column))
-  }
-
-  plan = read(text, rules.read(kinds)) catch _ {
-    expect remarks.any(remark => remark.is_stray)
-    return
-  }
-
-  expect plan.pipes.size == 1 + remarks.size
-}
-
 test "a no-break space doesn't make another soil or another pipe" {
   plan = read("pipe,kind,into,length,soil\nA,lateral,,1,clay\u{a0}", rules.read(kinds))
   expect given(plan.pipes[0]) == `1 - "clay" -`

@@ -81,33 +81,3 @@ test "ditto marks in the remarks don't swallow a pack" {
   expect refusal("material,unit,pack,#,holds,price\n\"a, b\",m,roll,\",9,18\nc,m,coil,\",7,19")
     == "2: {unclosed}"
 }
-
-table Remark | typed: Str             | is_stray: Bool {
-  blank      | ""                     | false
-  a_number   | "12"                   | false
-  two_lines  | "\"ask,\n10, 20, 30\"" | true
-  ditto      | "\""                   | true
-  unclosed   | "\"ask"                | true
-  inches     | "6\""                  | true
-}
-
-fn with_remark(cells: Str, remark: Str, column: Int) -> Text {
-  var row = cells.split(',').map(cell => Text(cell))
-  row.insert(column, remark)
-  "{row.join(",")}\n"
-}
-
-test "a price list has every pack that was typed, or is refused" (remarks: List<Remark>) {
-  column = each(0..=5)
-  var text = with_remark(heading, "#", column)
-  for at, remark in remarks {
-    text.add(with_remark("tile,m,P{at},75,190", remark.typed, column))
-  }
-
-  prices = read(text) catch _ {
-    expect remarks.any(remark => remark.is_stray)
-    return
-  }
-
-  expect prices.packs("tile", "m").size == remarks.size
-}

@@ -11,13 +11,21 @@ table File   | heading: Str {
   price_list | "material,unit,pack,holds,price"
 }
 
-fn name_of(row: Int) -> Text { "{row}{["", ", north", "\" wide"][row % 3]}" }
+fn File.columns(self) -> List<Text> { @heading.split(',').map(column => Text(column)) }
 
-fn File.cells(self, row: Int) -> List<Text> {
-  into: Text = if row == 0 { "" } else { name_of(row - 1) }
+// An awkward name may need quote marks. With plain ones, a remark's are the only ones in the file.
+type Names = plain | awkward
+
+fn Names.of_row(self, row: Int) -> Text {
+  if self is :plain { "P{row}" } else { "{row}{["", ", north", "\" wide"][row % 3]}" }
+}
+
+fn File.cells(self, row: Int, names: Names = :awkward) -> List<Text> {
+  (name, amount) = (names.of_row(row), "{row + 100}")
   match self {
-    :plan => [name_of(row), "main", into, "{row + 100}", "wet sand"]
-    :price_list => ["tile", "m", name_of(row), "{row + 100}", "{row + 500}"]
+    :plan if row == 0 => [name, "main", "", amount, "wet sand"]
+    :plan => [name, "lateral", names.of_row(row - 1), amount, "wet sand"]
+    :price_list => ["tile", "m", name, amount, "{row + 500}"]
   }
 }
 
@@ -29,11 +37,12 @@ fn File.read_back(self, text: Str) -> List<List<Text>> {
       .map(pack => ["tile", "m", pack.name, "{pack.holds / 10}", "{pack.price / 100}"])
   }
 
-  laid = plan.read(text, rules.read("kind main\n  input length\n  input soil as text"))
+  known = rules.read("kind main\n  input length\n  input soil as text\nkind lateral like main")
+  laid = plan.read(text, known)
   var found = List<List<Text>>()
   for at, pipe in laid.pipes {
     into: Text = laid.tree.below[at].map(below => laid.pipes[below].name) else ""
-    start: List<Text> = [pipe.name, "main", into]
+    start: List<Text> = [pipe.name, known.kinds[pipe.kind].name, into]
     found.push(start + pipe.given.filter_map(cell => cell?.plain()))
   }
 
@@ -46,16 +55,21 @@ fn typed(cell: Str) -> Text {
   if cell.has(',') or cell.has('"') { in_quotes(cell) } else { cell }
 }
 
-table Remark | in_row: Str          | in_heading: Str | is_refused: Bool {
-  blank      | ""                   | "#"             | false
-  a_kind     | "main"               | "# main"        | false
-  commas     | `"ask, 10, 20, 30"`  | `"# a, b"`      | false
-  doubled    | `"was 4"", ""wet"""` | `"# ""a"""`     | false
-  ditto      | `"`                  | `"#`            | true
-  unclosed   | `"wet, north end`    | `"# a, b`       | true
-  inches     | `was 4"`             | `# 4"`          | true
-  two_lines  | "\"wet\nin spring\"" | "\"# a\nb\""    | true
-  lone_cr    | "\"wet\rin spring\"" | "\"# a\rb\""    | true
+table Remark     | in_row: Str            | in_heading: Str  | is_refused: Bool {
+  blank          | ""                     | "#"              | false
+  a_kind         | "main"                 | "# main"         | false
+  a_number       | "12"                   | "# 12"           | false
+  commas         | `"ask, 10, 20, 30"`    | `"# a, b"`       | false
+  doubled        | `"was 4"", ""wet"""`   | `"# ""a"""`      | false
+  ditto          | `"`                    | `"#`             | true
+  unclosed       | `"wet`                 | `"# a`           | true
+  unclosed_comma | `"wet, north end`      | `"# a, b`        | true
+  inches         | `6"`                   | `#6"`            | true
+  words_inches   | `was 4"`               | `# 4"`           | true
+  two_lines      | "\"wet\nin spring\""   | "\"# a\nb\""     | true
+  like_two_pipes | "\"wet,\nstony, low\"" | "\"# a,\nb, c\"" | true
+  like_two_packs | "\"ask,\n10, 20, 30\"" | "\"# a,\n1, 2\"" | true
+  lone_cr        | "\"wet\rin spring\""   | "\"# a\rb\""     | true
 }
 
 // Most remarks are good, so that a long file is often accepted.
@@ -65,42 +79,74 @@ fn draw_remark(edit rng: Rng) -> Remark {
   choices[rng.below(choices.size)]
 }
 
-test "each line is its own pipe or pack, or the first with a stray quote is refused" (seed: u64) {
-  (file, ending) = (each(File.all), each("\n", "\r\n"))
-  var rng = random.new(seed), text = "", expected = List<List<Text>>()
-  var first_bad: Int? = none
-  remark_columns = List.filled_by(1 + rng.below(2), _ => rng.below(6))
-  for line in 1..=2 + rng.below(6) {
-    var cells = List.filled(5, Text(""))  // Some lines have only remarks.
-    if line == 1 {
-      cells = file.heading.split(',').map(column => Text(column))
-    } else if line == 2 or rng.below(5) > 0 {
-      row = file.cells(expected.size)
-      cells = row.map(cell => typed(cell))
-      expected.push(row)
-    }
+// A file that's being typed, and what should be read from it.
+type Draft {
+  file: File,
+  names: Names,
+  lines: List<List<Text>>,
+  expected: List<List<Text>> = [],
+  first_bad_line: Int? = none,
+}
 
-    for column in remark_columns {
-      remark = draw_remark(edit rng)
-      cells.insert(column, if line == 1 { remark.in_heading } else { remark.in_row })
-      if remark.is_refused and first_bad is none { first_bad = line }
-    }
+fn Draft.new(file: File, names: Names) -> Draft { Draft { file, names, lines: [file.columns()] } }
 
-    text.add("{cells.join(",")}{ending}")
-  }
+fn Draft.add_row(edit self) {
+  row = @file.cells(@expected.size, @names)
+  @lines.push(row.map(cell => typed(cell)))
+  @expected.push(row)
+}
 
-  found = file.read_back(text) catch mistake {
-    expect mistake.line == first_bad
+fn Draft.add_blank_row(edit self) { @lines.push(@file.columns().map(_ => Text(""))) }
+
+// Puts the remark into the last line.
+fn Draft.add_remark(edit self, column: Int, remark: Remark) {
+  line = @lines.size
+  @lines[line - 1].insert(column, if line == 1 { remark.in_heading } else { remark.in_row })
+  if remark.is_refused and @first_bad_line is none { @first_bad_line = line }
+}
+
+fn Draft.expect_read_as_typed(self, ending: Str) {
+  text = @lines.map(cells => "{cells.join(",")}{ending}").join("")
+  found = @file.read_back(text) catch mistake {
+    expect mistake.line == @first_bad_line
     return
   }
 
-  expect found == expected
-  expect first_bad is none
+  expect found == @expected
+  expect @first_bad_line is none
+}
+
+test "each line is its own pipe or pack, or the first with a stray quote is refused" (seed: u64) {
+  var rng = random.new(seed), draft = Draft.new(each(File.all), :awkward)
+  remark_columns = List.filled_by(1 + rng.below(2), _ => rng.below(6))
+  for line in 1..=2 + rng.below(6) {
+    if line > 1 {
+      if line == 2 or rng.below(5) > 0 { draft.add_row() } else { draft.add_blank_row() }
+    }
+
+    for column in remark_columns { draft.add_remark(column, draw_remark(edit rng)) }
+  }
+
+  draft.expect_read_as_typed(each("\n", "\r\n"))
+}
+
+// These files may be long or have no packs, and most have stray quotes that could pair up.
+test "so it is for any run of remarks, in each column" (remarks: List<Remark>) {
+  column = each(0..=5)
+  var draft = Draft.new(each(File.all), :plain)
+  draft.add_remark(column, :blank)
+  outlet: List<Remark> = if draft.file is :plan { [:blank] } else { [] }
+  for remark in outlet + remarks {
+    draft.add_row()
+    draft.add_remark(column, remark)
+  }
+
+  draft.expect_read_as_typed("\n")
 }
 
 // Returns a heading and its rows, with remarks. About half of the files have a slip in one cell.
 fn File.draw_rows(self, edit rng: Rng) -> List<List<Text>> {
-  var drawn: List<List<Text>> = ["{@heading},# note".split(',').map(column => Text(column))]
+  var drawn: List<List<Text>> = [@columns() + [Text("# note")]]
   for row in 0..=rng.below(5) { drawn.push(@cells(row) + [Text("wet, low")]) }
   if rng.below(2) == 0 {
     (row, column) = (rng.below(drawn.size), rng.below(6))

@@ -1,5 +1,6 @@
 // Compares reports with a slow version of the whole language, which shares no code with the
-// program.
+// program. Its fields come from worlds.tests. sums.tests has a much smaller model, which tries the
+// order of evaluation more closely.
 import decimal
 import ./report
 import ./samples { field_of }

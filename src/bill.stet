@@ -1,7 +1,7 @@
 // Adds up what each pipe needs into a list of materials.
-import ./evaluate { Fault }
 import ./formula { Formula }
 import ./number { Number, Units }
+import ./outcome { Fault }
 
 // What one pipe needs of one material.
 pub type Amount = nothing | counted(Label, Number) | omitted(Omission)

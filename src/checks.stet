@@ -1,6 +1,6 @@
 // Makes each kind's checks at each of its pipes.
-import ./evaluate { Fault, Outcome }
 import ./formula { Formula }
+import ./outcome { Fault, Outcome }
 import ./sheet { Sheet }
 
 pub type Verdict = passed | failed | undecided(Fault)
@@ -29,10 +29,6 @@ fn judge(outcome: Outcome) -> Verdict {
   claim (result is :passed) == (outcome is :known(:truth(true)))
   claim (result is :failed) == (outcome is :known(:truth(false)))
 
-  match outcome {
-    :known(:truth(true)) => :passed
-    :known(:truth(false)) => :failed
-    :known(other) => :undecided(:problem("{other.written()} isn't yes or no"))
-    :unknown(fault) => :undecided(fault)
-  }
+  is_yes = outcome.truth() catch fault { return :undecided(fault) }
+  if is_yes { :passed } else { :failed }
 }

@@ -4,15 +4,10 @@ import ./catalog { Catalog, Row }
 import ./field { Cell, Field }
 import ./formula { Builtin, CatalogColumn, Expr, Fact, Gathering, Link, Operator, Place, Reference }
 import ./number { Number }
+import ./outcome { Fault, Outcome, as_number, as_truth }
 import ./totals { adds_share, adds_up, sum_above }
 import ./tree
 import ./value { Value }
-
-pub type Outcome = known(Value) | unknown(Fault)
-
-pub type Fault =
-  | problem(Text)  // The formula itself has no answer, for this reason.
-  | blocked(Cell)  // It depends on this cell, which has a problem.
 
 pub type Settings = Map<Text, Outcome>
 
@@ -331,11 +326,8 @@ fn pick_size(listing: Catalog, outcomes: [Outcome]) -> Number {
 
   at = listing.smallest(outcomes.map(outcome => not rules_out(outcome)))
     else fail Fault.problem("no size of {listing.name} qualifies")
-  match outcomes[at] {
-    :known(:truth(_)) => listing.rows[at].size
-    :known(other) => fail Fault.problem("{other.written()} isn't yes or no")
-    :unknown(fault) => fail fault
-  }
+  _ = outcomes[at].truth()  // It isn't no, so this is yes or it fails.
+  listing.rows[at].size
 }
 
 pub fn rules_out(outcome: Outcome) -> Bool { outcome is :known(:truth(false)) }
@@ -516,14 +508,4 @@ fn highest(numbers: [Number]) -> Number {
 
 fn lowest(numbers: [Number]) -> Number {
   numbers.min_by(it => it.units) else fail Fault.problem("there's no branch above to be the lowest")
-}
-
-fn as_number(value: Value) -> Number {
-  :number(number) = value else fail Fault.problem("{value.written()} isn't a number")
-  number
-}
-
-fn as_truth(value: Value) -> Bool {
-  :truth(truth) = value else fail Fault.problem("{value.written()} isn't yes or no")
-  truth
 }

@@ -2,10 +2,10 @@
 import unicode
 import ./bill { Bill }
 import ./checks { Check }
-import ./evaluate { Fault }
 import ./field { Cell }
 import ./formula { Formula }
 import ./materials
+import ./outcome { Fault }
 import ./rules { Column }
 import ./sheet { Sheet }
 import ./workings { Reach }

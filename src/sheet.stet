@@ -1,6 +1,7 @@
 // A field with every attribute of every pipe worked out.
-import ./evaluate { Outcome, Scope, Settings, is_computed }
+import ./evaluate { Scope, Settings, is_computed }
 import ./field { Cell, Field }
+import ./outcome { Outcome }
 import ./schedule
 import ./totals
 

@@ -2,9 +2,10 @@
 //
 // Attributes are read from the sheet. Only the arithmetic inside the formulas that are shown is
 // done again, to show its parts.
-import ./evaluate { Outcome, Scope }
+import ./evaluate { Scope }
 import ./field { Cell }
 import ./formula { Expr, Formula }
+import ./outcome { Outcome }
 import ./sheet { Sheet }
 import ./value { Value }
 

@@ -2,8 +2,10 @@
 // computed.
 import ./catalog { Catalog, Row }
 import ./field { Cell, Field }
-import ./formula { Builtin, CatalogColumn, Expr, Fact, Gathering, Link, Operator, Place, Reference }
+import ./formula { CatalogColumn, Expr, Fact, Gathering, Link, Place, Reference }
+import ./lookup { pick_size }
 import ./number { Number }
+import ./operations { apply, apply_builtin, can_gather, combine, is_fair, is_gathered, units_of }
 import ./outcome { Fault, Outcome, as_number, as_truth }
 import ./totals { adds_share, adds_up, sum_above }
 import ./tree
@@ -295,43 +297,6 @@ fn Scope.lookup(self, listing: Catalog, condition: Expr) -> Number {
   pick_size(listing, listing.rows.map(row => Scope { ..self, candidate: row }.outcome(condition)))
 }
 
-// `outcomes` has the condition's outcome for each row. A size that can't be judged might have
-// qualified, so it stops the lookup unless a smaller one qualifies.
-fn pick_size(listing: Catalog, outcomes: [Outcome]) -> Number {
-  require outcomes.size == listing.rows.size
-
-  // The size that's picked is listed and qualifies, and every smaller one is known not to.
-  claim if succeeds {
-    (any at, row in listing.rows { row.size == result and outcomes[at] is :known(:truth(true)) })
-      and every at, row in listing.rows {
-        if row.size.units < result.units { outcomes[at] is :known(:truth(false)) }
-      }
-  }
-
-  // If every size can be judged, it only fails when none qualifies.
-  claim if every outcome in outcomes { outcome is :known(:truth(_)) } {
-    fails == every outcome in outcomes { outcome is :known(:truth(false)) }
-  }
-
-  // A size that qualifies is only held back by one that's no larger, and can't be judged.
-  claim if fails {
-    every at, row in listing.rows {
-      if outcomes[at] is :known(:truth(true)) {
-        any other, smaller in listing.rows {
-          smaller.size.units <= row.size.units and outcomes[other] is not :known(:truth(_))
-        }
-      }
-    }
-  }
-
-  at = listing.smallest(outcomes.map(outcome => not rules_out(outcome)))
-    else fail Fault.problem("no size of {listing.name} qualifies")
-  _ = outcomes[at].truth()  // It isn't no, so this is yes or it fails.
-  listing.rows[at].size
-}
-
-pub fn rules_out(outcome: Outcome) -> Bool { outcome is :known(:truth(false)) }
-
 fn Scope.listed(self, column: CatalogColumn, size: Number) -> Value {
   row = @catalog(column.catalog).row_of_size(size)
     else fail Fault.problem("{column.catalog} doesn't list the size {size.trimmed()}")
@@ -373,139 +338,4 @@ fn Scope.chain(self, first: Expr, links: [Link]) -> Value {
   }
 
   so_far
-}
-
-// A comparison of numbers gives the exact answer, except that two which are less than a billionth
-// apart may count as equal.
-spec fn is_fair(operator: Operator, left: Value, right: Value, answer: Value) -> Bool {
-  (:number(a), :number(b)) = (left, right) else return true
-  :truth(truth) = answer else return false
-  gap = a.units - b.units
-  truth == holds(operator, gap) or (gap.abs() < 1_000_000_000 and truth == holds(operator, 0))
-}
-
-spec fn holds(comparison: Operator, gap: Int) -> Bool {
-  if gap < 0 { return comparison is :less | :at_most | :unequal }
-  if gap > 0 { return comparison is :greater | :at_least | :unequal }
-  comparison is :equal | :at_most | :at_least
-}
-
-fn apply(operator: Operator, left: Value, right: Value) -> Value {
-  claim if succeeds and operator.binding == :comparing { is_fair(operator, left, right, result) }
-
-  match operator {
-    :either => :truth(as_truth(left) or as_truth(right))
-    :both => :truth(as_truth(left) and as_truth(right))
-    :equal => :truth(is_equal(left, right))
-    :unequal => :truth(not is_equal(left, right))
-    :less => :truth(as_number(left).is_below(as_number(right)))
-    :at_most => :truth(not as_number(right).is_below(as_number(left)))
-    :greater => :truth(as_number(right).is_below(as_number(left)))
-    :at_least => :truth(not as_number(left).is_below(as_number(right)))
-    :plus => :number(as_number(left).plus(as_number(right)))
-    :minus => :number(as_number(left).minus(as_number(right)))
-    :times => :number(as_number(left).times(as_number(right)))
-    :divide => :number(as_number(left).divided_by(as_number(right)))
-    :power => :number(as_number(left).to_power(as_number(right)))
-  }
-}
-
-fn is_equal(left: Value, right: Value) -> Bool {
-  match (left, right) {
-    (:number(a), :number(b)) => a.is_same(b)
-    (:text(_), :text(_)) | (:truth(_), :truth(_)) => left == right
-    else => fail Fault.problem("{left.written()} can't be compared with {right.written()}")
-  }
-}
-
-fn apply_builtin(builtin: Builtin, arguments: [Number]) -> Number {
-  match builtin {
-    :min => lowest(arguments)
-    :max => highest(arguments)
-    :abs => arguments[0].abs()
-    :sqrt => arguments[0].sqrt()
-    :round => arguments[0].rounded(:half_up)
-    :floor => arguments[0].rounded(:floor)
-    :ceil => arguments[0].rounded(:ceiling)
-  }
-}
-
-// Every term is of the right type, so none is passed over, and there's an answer that's in range.
-spec fn can_gather(gathering: Gathering, terms: [Value]) -> Bool {
-  match gathering {
-    :sum => (every term in terms { term is :number(_) }) and every n in 0..=terms.size {
-      -number.max_units <= terms[..n].sum(term => units_of(term)) <= number.max_units
-    }
-    :highest | :lowest => terms.size > 0 and every term in terms { term is :number(_) }
-    :count | :any | :all => every term in terms { term is :truth(_) }
-  }
-}
-
-spec fn is_gathered(answer: Value, gathering: Gathering, terms: [Value]) -> Bool {
-  can_gather(gathering, terms) and match gathering {
-    :sum => answer is :number(total) and total.units == terms.sum(term => units_of(term))
-    :highest => terms.has(answer) and every term in terms { units_of(term) <= units_of(answer) }
-    :lowest => terms.has(answer) and every term in terms { units_of(term) >= units_of(answer) }
-    :count => answer is :number(count)
-      and count.units == number.one * terms.count(term => term is :truth(true))
-    :any => answer is :truth(truth) and truth == any term in terms { term is :truth(true) }
-    :all => answer is :truth(truth) and truth == every term in terms { term is :truth(true) }
-  }
-}
-
-pub spec fn units_of(value: Value) -> Int {
-  if value is :number(it) { it.units } else { 0 }
-}
-
-fn combine(gathering: Gathering, terms: [Value]) -> Value {
-  claim if succeeds {
-    is_gathered(result, gathering, terms)
-  } else {
-    not can_gather(gathering, terms)
-  }
-
-  match gathering {
-    :sum => :number(number.total(as_numbers(terms)))
-    :highest => :number(highest(as_numbers(terms)))
-    :lowest => :number(lowest(as_numbers(terms)))
-    :count => :number(number.whole(count_yes(terms)))
-    :any => :truth(count_yes(terms) > 0)
-    :all => :truth(count_yes(terms) == terms.size)
-  }
-}
-
-fn as_numbers(terms: [Value]) -> List<Number> {
-  claim succeeds == every term in terms { term is :number(_) }
-  claim if succeeds {
-    result.size == terms.size and every at, term in terms { term == :number(result[at]) }
-  }
-
-  claim if succeeds {
-    every n in 0..=terms.size {
-      result[..n].sum(it => it.units) == terms[..n].sum(term => units_of(term))
-    }
-  }
-
-  terms.map(term => as_number(term))
-}
-
-fn count_yes(terms: [Value]) -> Int {
-  claim succeeds == every term in terms { term is :truth(_) }
-  claim if succeeds { result == terms.count(term => term is :truth(true)) }
-
-  var count = 0
-  for term in terms {
-    if as_truth(term) { count += 1 }
-  }
-
-  count
-}
-
-fn highest(numbers: [Number]) -> Number {
-  numbers.max_by(it => it.units)
-    else fail Fault.problem("there's no branch above to be the highest")
-}
-
-fn lowest(numbers: [Number]) -> Number {
-  numbers.min_by(it => it.units) else fail Fault.problem("there's no branch above to be the lowest")
 }

@@ -1,7 +1,8 @@
 // Why a downstream total has every pipe's share once. There's only proof in this file.
-import ./evaluate { Scope, units_of }
+import ./evaluate { Scope }
 import ./field { Field }
 import ./formula { Expr, Link, Reference }
+import ./operations { units_of }
 import ./outcome { Outcome }
 import ./sheet { Sheet }
 import ./tree

@@ -5,6 +5,7 @@
 import ./evaluate { Scope }
 import ./field { Cell }
 import ./formula { Expr, Formula }
+import ./lookup
 import ./outcome { Outcome }
 import ./sheet { Sheet }
 import ./value { Value }
@@ -195,7 +196,7 @@ fn sizes_tried(scope: Scope, at: Position, catalog: Str, condition: Expr) -> Tex
     var details = ""
     steps = steps_of(trial, at, condition, edit details) + [figure(outcome)]
     text.add(lay_out(at, "{catalog} {row.size.trimmed()}: ", steps, link: "->") + details)
-    if not evaluate.rules_out(outcome) { break }
+    if not lookup.rules_out(outcome) { break }
   }
 
   text

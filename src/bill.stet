@@ -2,6 +2,7 @@
 import ./formula { Formula }
 import ./number { Number, Units }
 import ./outcome { Fault }
+import ./rules { MaterialKey }
 
 // What one pipe needs of one material.
 pub type Amount = nothing | counted(Label, Number) | omitted(Omission)
@@ -10,10 +11,10 @@ pub type Amount = nothing | counted(Label, Number) | omitted(Omission)
 pub data Label { text: Text, unit: Text, figures: List<Units> }
 
 // A material of one pipe that couldn't be counted, and the formula that stopped it.
-pub data Omission { pipe: Size, title: Text, formula: Formula, fault: Fault }
+pub data Omission { pipe: Size, written_name: Text, formula: Formula, fault: Fault }
 
-// An amount, with its pipe and its material's name and unit. Only the proofs keep these.
-pub data Entry { pipe: Size, material: (Text, Text), amount: Amount }
+// An amount, with its pipe and its material. Only the proofs keep these.
+pub data Entry { pipe: Size, material: MaterialKey, amount: Amount }
 
 pub type Bill {
   pub readonly lines: List<Line>,
@@ -74,8 +75,8 @@ pub fn Tally.new() -> Tally {
   Tally { piles: Map(), omissions: [], entries: proof_only([]) }
 }
 
-// Lines are listed in the order of their materials' `names`.
-pub fn Tally.add(edit self, entry: Entry, names: [Text]) {
+// A line is listed by the `rank` of the first entry that's counted in it.
+pub fn Tally.add(edit self, entry: Entry, rank: Size) {
   claim @entries == old @entries + [entry]
 
   match entry.amount {
@@ -83,7 +84,7 @@ pub fn Tally.add(edit self, entry: Entry, names: [Text]) {
     :omitted(omission) => @omissions.push(omission)
     :counted(label, quantity) => {
       edit pile = @piles.get_or_insert_by((label.text, label.unit), () => Pile {
-        rank: names.find(entry.material.0) else panic("the rules have this material"),
+        rank,
         figures: label.figures,
       })
 

@@ -1,13 +1,13 @@
 // Measures the materials of the whole field.
 import ./bill { Amount, Bill, Entry, Label, Omission, Tally }
-import ./rules { Material }
+import ./rules { Material, MaterialKey }
 import ./sheet { Sheet }
 import ./spaces
 
 pub fn add_up(sheet: Sheet) -> Bill {
   // The bill is made from one entry for each material of each pipe, and no others.
   claim every pipe: Size {
-    every key: (Text, Text) {
+    every key: MaterialKey {
       count_of(result.entries, pipe, key) == if has_material(sheet, pipe, key) { 1 } else { 0 }
     }
   }
@@ -18,11 +18,10 @@ pub fn add_up(sheet: Sheet) -> Bill {
       and identical(entry.amount, measure(sheet, entry.pipe, material))
   }
 
-  names = sheet.field.rules.kinds.flat_map(kind => kind.materials.map((key, _) => key.0))
   var tally = Tally.new()
   for pipe in 0..sheet.field.pipe_count() {
     invariant every other: Size {
-      every key: (Text, Text) {
+      every key: MaterialKey {
         count_of(tally.entries, other, key)
           == if other < pipe and has_material(sheet, other, key) { 1 } else { 0 }
       }
@@ -42,7 +41,7 @@ pub fn add_up(sheet: Sheet) -> Bill {
     materials = sheet.field.kind(pipe).materials
     for key, material in materials {
       invariant every other: Size {
-        every done: (Text, Text) {
+        every done: MaterialKey {
           count_of(tally.entries, other, done)
             == if (other < pipe or (other == pipe and not _rest.has(done)))
                 and has_material(sheet, other, done) {
@@ -64,18 +63,19 @@ pub fn add_up(sheet: Sheet) -> Bill {
             == measure(sheet, entry.pipe, sheet.field.kind(entry.pipe).materials[entry.material])
       }
 
-      tally.add(Entry { pipe, material: key, amount: measure(sheet, pipe, material) }, names)
+      entry = Entry { pipe, material: key, amount: measure(sheet, pipe, material) }
+      tally.add(entry, sheet.field.rules.rank_of(material))
     }
   }
 
   tally.bill()
 }
 
-spec fn count_of(entries: [Entry], pipe: Int, key: (Text, Text)) -> Int {
+spec fn count_of(entries: [Entry], pipe: Int, key: MaterialKey) -> Int {
   entries.count(entry => entry.pipe == pipe and entry.material == key)
 }
 
-spec fn has_material(sheet: Sheet, pipe: Size, key: (Text, Text)) -> Bool {
+spec fn has_material(sheet: Sheet, pipe: Size, key: MaterialKey) -> Bool {
   pipe < sheet.field.pipe_count() and sheet.field.kind(pipe).materials.has(key)
 }
 
@@ -85,30 +85,36 @@ fn measure(sheet: Sheet, pipe: Size, material: Material) -> Amount {
     :nothing => sheet.scope(pipe).number(material.quantity.expr).is_zero()
     :counted(label, quantity) => quantity == sheet.scope(pipe).number(material.quantity.expr)
       and label.unit == material.unit
-      and every piece in material.label {
+      and every piece in material.pieces {
         if piece is :formula(part) { sheet.scope(pipe).value(part.expr) succeeds }
       }
     :omitted(omission) => omission.pipe == pipe
-      and omission.title == material.title
-      and (sheet.scope(pipe).number(material.quantity.expr) fails _ or any piece in material.label {
-        piece is :formula(part) and sheet.scope(pipe).value(part.expr) fails _
-      })
+      and omission.written_name == material.written_name
+      and (sheet.scope(pipe).number(material.quantity.expr) fails _
+        or any piece in material.pieces {
+          piece is :formula(part) and sheet.scope(pipe).value(part.expr) fails _
+        })
   }
 
   scope = sheet.scope(pipe)
   quantity = scope.number(material.quantity.expr) catch fault {
-    return :omitted(Omission { pipe, title: material.title, formula: material.quantity, fault })
+    return :omitted(Omission {
+      pipe,
+      written_name: material.written_name,
+      formula: material.quantity,
+      fault,
+    })
   }
 
   if quantity.is_zero() { return :nothing }
 
   var label = Label { text: "", unit: material.unit, figures: [] }
-  for piece in material.label {
+  for piece in material.pieces {
     match piece {
       :words(words) => label.text.add(words)
       :formula(formula) => {
         part = scope.value(formula.expr) catch fault {
-          return :omitted(Omission { pipe, title: material.title, formula, fault })
+          return :omitted(Omission { pipe, written_name: material.written_name, formula, fault })
         }
 
         label.text.add(part.plain())

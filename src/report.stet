@@ -156,7 +156,7 @@ fn Findings.add_bill(edit self, sheet: Sheet, bill: Bill) {
   claim @is_empty() == ((old self).is_empty() and bill.is_complete())
 
   for it in bill.omissions {
-    @add_fault(sheet, it.pipe, "material \"{it.title}\"", it.formula, it.fault)
+    @add_fault(sheet, it.pipe, "material \"{it.written_name}\"", it.formula, it.fault)
   }
 
   for line in bill.lines {

@@ -9,14 +9,19 @@ import ./parser
 import ./source { Block, Statement }
 import ./spaces
 
-pub data Rules { library: Library, kinds: List<Kind> = [], columns: List<Column> = [] }
+pub data Rules {
+  library: Library,
+  kinds: List<Kind> = [],
+  columns: List<Column> = [],
+  material_ranks: Map<Text, Size> = Map(),  // by name, numbered in the order that they first come
+}
 
 pub data Kind {
   name: Text,
   attributes: List<Attribute> = [],
-  slots: Map<Text, Size> = Map(),                  // where each name is in `attributes`
-  checks: Map<Text, Formula> = Map(),              // by title
-  materials: Map<(Text, Text), Material> = Map(),  // by name and unit
+  slots: Map<Text, Size> = Map(),      // where each name is in `attributes`
+  checks: Map<Text, Formula> = Map(),  // by title
+  materials: Map<MaterialKey, Material> = Map(),
 }
 
 // An attribute comes from the plan, from a formula, or from a formula if the plan leaves it blank.
@@ -25,9 +30,20 @@ pub data Attribute { name: Text, input: InputType?, formula: Formula? }
 
 pub type InputType = number | text
 
-// The title is the name as it's written. The label is the name, split at the formulas in its
-// braces.
-pub data Material { title: Text, label: List<Piece>, unit: Text, quantity: Formula }
+// A `material` line. Its name is like "{size} mm tile", and its label is what that comes to at one
+// pipe, such as "100 mm tile".
+pub data Material {
+  name: Text,           // without the spaces that don't count
+  written_name: Text,   // with them, for messages
+  pieces: List<Piece>,  // the name, split at the formulas in its braces
+  unit: Text,
+  quantity: Formula,
+}
+
+// A kind has one material for each name and unit.
+pub data MaterialKey { name: Text, unit: Text }
+
+fn Material.key(self) -> MaterialKey { MaterialKey { name: @name, unit: @unit } }
 
 pub type Piece = words(Text) | formula(Formula)
 
@@ -116,13 +132,18 @@ fn read_library_name(edit statement: Statement, known: Library) -> Text {
 
 pub fn Rules.find_kind(self, name: Str) -> Size? { @kinds.find_where(kind => kind.name == name) }
 
+// Where the material stands in the list of materials.
+pub fn Rules.rank_of(self, material: Material) -> Size {
+  @material_ranks.get(material.name) else panic("the rules have this material")
+}
+
 pub fn Kind.attribute(self, name: Str) -> read Attribute? { @attributes[try @slots.get(name)] }
 
 fn Kind.formulas(self) -> List<Formula> {
   var formulas = @attributes.filter_map(attribute => attribute.formula) + @checks.values()
   for _, material in @materials {
     formulas.push(material.quantity)
-    for piece in material.label {
+    for piece in material.pieces {
       if piece is :formula(formula) { formulas.push(formula) }
     }
   }
@@ -180,6 +201,9 @@ fn Rules.add_kind(edit self, block: Block, edit parents: Set<Text>) {
     }
 
     defined.add(member.key)
+    if member.key is :material(key) and not @material_ranks.has(key.name) {
+      @material_ranks[key.name] = @material_ranks.size
+    }
   }
 
   @kinds.push(kind)
@@ -187,7 +211,7 @@ fn Rules.add_kind(edit self, block: Block, edit parents: Set<Text>) {
 
 // Something that a kind defines, and what a message calls it.
 type Member { key: MemberKey, description: Text }
-type MemberKey = attribute(Text) | check(Text) | material(name: Text, unit: Text)
+type MemberKey = attribute(Text) | check(Text) | material(MaterialKey)
 
 // Returns what the statement defines, which replaces anything of that name from the kind's parent.
 fn Kind.add_member(edit self, take statement: Statement, known: Library) -> Member {
@@ -204,40 +228,34 @@ fn Kind.add_check(edit self, take statement: Statement, known: Library) -> Membe
   Member { key: :check(title), description: "the check \"{title}\"" }
 }
 
-// material "TITLE" [in UNIT] = FORMULA
+// material "NAME" [in UNIT] = FORMULA
 fn Kind.add_material(edit self, take statement: Statement, known: Library) -> Member {
-  title = statement.eat_kind(:quoted) else fail statement.expected("the material's name, in quotes")
-  (name, label) = read_title(title, statement.first_line(), known)
+  written_name =
+    statement.eat_kind(:quoted) else fail statement.expected("the material's name, in quotes")
+  (name, pieces) = read_material_name(written_name, statement.first_line(), known)
   unit: Text = if statement.eat("in") { statement.need_word("a unit") } else { "" }
   statement.need("=")
-  @materials[(name, unit)] = Material {
-    title,
-    label,
-    unit,
-    quantity: parser.parse(statement, known),
-  }
-
-  Member {
-    key: :material(name, unit),
-    description: "the material \"{title}\"{if unit.is_empty() { "" } else { " in {unit}" }}",
-  }
+  description = "the material \"{written_name}\"{if unit.is_empty() { "" } else { " in {unit}" }}"
+  material = Material { name, written_name, pieces, unit, quantity: parser.parse(statement, known) }
+  key = material.key()
+  @materials[key] = material
+  Member { key: :material(key), description }
 }
 
-// Returns the material's name, which has no spaces at its ends or just inside a brace, and its
-// label.
-fn read_title(title: Str, line: Int, known: Library) -> (Text, List<Piece>) {
-  var name = "", label = List<Piece>(), rest = spaces.trim(title)
+// Returns the name, which has no spaces at its ends or just inside a brace, and its pieces.
+fn read_material_name(written_name: Str, line: Int, known: Library) -> (Text, List<Piece>) {
+  var name = "", pieces = List<Piece>(), rest = spaces.trim(written_name)
   loop {
     (words, opened) = rest.cut('{')
     name.add(words)
-    label.push(:words(words))
-    (inside, closed) = (opened else return (name, label)).cut('}')
+    pieces.push(:words(words))
+    (inside, closed) = (opened else return (name, pieces)).cut('}')
     rest = closed else fail Mistake { line, message: "a brace isn't closed" }
     written = spaces.trim(inside)
     statement = source.fragment(written, line)
       else fail Mistake { line, message: "these braces are empty" }
     name.add("\{{written}}")
-    label.push(:formula(parser.parse(statement, known)))
+    pieces.push(:formula(parser.parse(statement, known)))
   }
 }
 

@@ -2,13 +2,14 @@
 import ./formula { Formula }
 import ./number { Number, Units }
 import ./outcome { Fault }
+import ./product { Product }
 import ./rules { MaterialKey }
 
 // What one pipe needs of one material.
-pub type Amount = nothing | counted(Label, Number) | omitted(Omission)
+pub type Amount = nothing | counted(Portion) | omitted(Omission)
 
-// `figures` are the numbers in the text, so that 75 mm can be listed before 100 mm.
-pub data Label { text: Text, unit: Text, figures: List<Units> }
+// `figures` are the numbers in the product's label, so that 75 mm can be listed before 100 mm.
+pub data Portion { product: Product, figures: List<Units>, quantity: Number }
 
 // A material of one pipe that couldn't be counted, and the formula that stopped it.
 pub data Omission { pipe: Size, written_name: Text, formula: Formula, fault: Fault }
@@ -23,15 +24,13 @@ pub type Bill {
 }
   claim @omissions == omitted(@entries)
   // Whatever was counted has one line, and nothing else has any.
-  claim every item: (Text, Text) {
-    @lines.count(line => (line.label, line.unit) == item) == min(counted(@entries, item).size, 1)
+  claim every product: Product {
+    @lines.count(line => line.product == product) == min(counted(@entries, product).size, 1)
   }
-  claim every line in @lines {
-    is_total(line.quantity, counted(@entries, (line.label, line.unit)))
-  }
+  claim every line in @lines { is_total(line.quantity, counted(@entries, line.product)) }
 
 // The quantity is none if it's too large to add up.
-pub data Line { label: Text, unit: Text, quantity: Number? }
+pub data Line { product: Product, quantity: Number? }
 
 pub spec fn Bill.is_complete(self) -> Bool {
   @omissions.size == 0 and every line in @lines { line.quantity is not none }
@@ -41,15 +40,13 @@ pub spec fn omitted(entries: [Entry]) -> [Omission] {
   entries.flat_map(entry => if entry.amount is :omitted(omission) { [omission] } else { [] })
 }
 
-// The quantities that have this label and unit.
-pub spec fn counted(entries: [Entry], item: (Text, Text)) -> [Number] {
-  entries.flat_map(
-    entry => if entry.amount is :counted(label, quantity) and (label.text, label.unit) == item {
-      [quantity]
-    } else {
-      []
-    }
-  )
+// The quantities of this product.
+pub spec fn counted(entries: [Entry], product: Product) -> [Number] {
+  entries.flat_map(entry => if entry.amount is :counted(portion) and portion.product == product {
+    [portion.quantity]
+  } else {
+    []
+  })
 }
 
 pub spec fn is_total(sum: Number?, quantities: [Number]) -> Bool {
@@ -61,13 +58,13 @@ pub spec fn is_total(sum: Number?, quantities: [Number]) -> Bool {
 
 // A bill that is still being added to.
 pub type Tally {
-  piles: Map<(Text, Text), Pile>,
+  piles: Map<Product, Pile>,
   omissions: List<Omission>,
   pub readonly entries: ProofOnly<List<Entry>>,
 }
   claim @omissions == omitted(@entries)
-  claim every item: (Text, Text) { @piles.has(item) == (counted(@entries, item).size > 0) }
-  claim every item, pile in @piles { pile.quantities == counted(@entries, item) }
+  claim every product: Product { @piles.has(product) == (counted(@entries, product).size > 0) }
+  claim every product, pile in @piles { pile.quantities == counted(@entries, product) }
 
 data Pile { rank: Size, figures: List<Units>, quantities: List<Number> = [] }
 
@@ -82,13 +79,11 @@ pub fn Tally.add(edit self, entry: Entry, rank: Size) {
   match entry.amount {
     :nothing => {}
     :omitted(omission) => @omissions.push(omission)
-    :counted(label, quantity) => {
-      edit pile = @piles.get_or_insert_by((label.text, label.unit), () => Pile {
-        rank,
-        figures: label.figures,
-      })
+    :counted(portion) => {
+      edit pile =
+        @piles.get_or_insert_by(portion.product, () => Pile { rank, figures: portion.figures })
 
-      pile.quantities.push(quantity)
+      pile.quantities.push(portion.quantity)
     }
   }
 
@@ -99,7 +94,7 @@ pub fn Tally.bill(take self) -> Bill {
   claim result.entries == @entries
 
   in_order = @piles.entry_list().sorted_by(it => (it.value.rank, it.value.figures, it.key))
-  lines = in_order.map(it => Line { label: it.key.0, unit: it.key.1, quantity: total(it.value) })
+  lines = in_order.map(it => Line { product: it.key, quantity: total(it.value) })
   Bill { lines, omissions: @omissions, entries: @entries }
 }
 

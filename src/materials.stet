@@ -1,5 +1,7 @@
 // Measures the materials of the whole field.
-import ./bill { Amount, Bill, Entry, Label, Omission, Tally }
+import ./bill { Amount, Bill, Entry, Omission, Portion, Tally }
+import ./number { Units }
+import ./product { Product }
 import ./rules { Material, MaterialKey }
 import ./sheet { Sheet }
 import ./spaces
@@ -83,8 +85,8 @@ spec fn has_material(sheet: Sheet, pipe: Size, key: MaterialKey) -> Bool {
 fn measure(sheet: Sheet, pipe: Size, material: Material) -> Amount {
   claim match result {
     :nothing => sheet.scope(pipe).number(material.quantity.expr).is_zero()
-    :counted(label, quantity) => quantity == sheet.scope(pipe).number(material.quantity.expr)
-      and label.unit == material.unit
+    :counted(portion) => portion.quantity == sheet.scope(pipe).number(material.quantity.expr)
+      and portion.product.unit == material.unit
       and every piece in material.pieces {
         if piece is :formula(part) { sheet.scope(pipe).value(part.expr) succeeds }
       }
@@ -108,21 +110,21 @@ fn measure(sheet: Sheet, pipe: Size, material: Material) -> Amount {
 
   if quantity.is_zero() { return :nothing }
 
-  var label = Label { text: "", unit: material.unit, figures: [] }
+  var label = "", figures = List<Units>()
   for piece in material.pieces {
     match piece {
-      :words(words) => label.text.add(words)
+      :words(words) => label.add(words)
       :formula(formula) => {
         part = scope.value(formula.expr) catch fault {
           return :omitted(Omission { pipe, written_name: material.written_name, formula, fault })
         }
 
-        label.text.add(part.plain())
-        if part is :number(figure) { label.figures.push(figure.units) }
+        label.add(part.plain())
+        if part is :number(figure) { figures.push(figure.units) }
       }
     }
   }
 
-  label.text = spaces.trim(label.text)
-  :counted(label, quantity)
+  product = Product { label: spaces.trim(label), unit: material.unit }
+  :counted(Portion { product, figures, quantity })
 }

@@ -2,6 +2,7 @@
 import ./bill { Bill, Line }
 import ./mix { Lot, Need, cost_of, held_by, is_cheapest }
 import ./prices { Pack, Prices }
+import ./product { Product }
 
 pub type Order {
   pub readonly items: List<Item>,
@@ -11,7 +12,7 @@ pub type Order {
   claim @cost == @items.sum(item => cost_of(lots_of(item)))
 
 // The need is in tenths, or is none if the material's total isn't known.
-pub data Item { label: Text, unit: Text, need: Int?, supply: Supply }
+pub data Item { product: Product, need: Int?, supply: Supply }
 
 pub type Supply = nothing_needed | unorderable | unpriced | bought(lots: List<Lot>, spare: Int)
 
@@ -21,7 +22,7 @@ pub spec fn lots_of(item: Item) -> [Lot] {
 
 // The item is for this line of the bill, and its supply is the first of the cases that applies.
 pub spec fn is_for(item: Item, line: Line, packs: [Pack]) -> Bool {
-  if item.label != line.label or item.unit != line.unit { return false }
+  if item.product != line.product { return false }
   quantity = line.quantity else return item.need is none and item.supply is :unorderable
   need = item.need else return false
   quantity.is_within(need) and not quantity.is_within(need - 1) and match item.supply {
@@ -35,9 +36,7 @@ pub spec fn is_for(item: Item, line: Line, packs: [Pack]) -> Bool {
 
 pub fn Order.new(bill: Bill, prices: Prices) -> Order {
   claim result.items.size == bill.lines.size
-  claim every at, line in bill.lines {
-    is_for(result.items[at], line, prices.packs(line.label, line.unit))
-  }
+  claim every at, line in bill.lines { is_for(result.items[at], line, prices.packs(line.product)) }
 
   // There's a total just when nothing was left out of the bill, and the crew won't run short of
   // anything that's on it.
@@ -55,13 +54,13 @@ pub fn Order.new(bill: Bill, prices: Prices) -> Order {
 }
 
 fn order_line(line: Line, prices: Prices) -> Item {
-  claim is_for(result, line, prices.packs(line.label, line.unit))
+  claim is_for(result, line, prices.packs(line.product))
   claim result.supply.is_enough()
     == (line.quantity is some(quantity) and quantity.is_within(held_by(lots_of(result))))
 
   need = line.quantity.map(quantity => quantity.tenths_up())
-  supply = supply_for(need, prices.packs(line.label, line.unit))
-  Item { label: line.label, unit: line.unit, need, supply }
+  supply = supply_for(need, prices.packs(line.product))
+  Item { product: line.product, need, supply }
 }
 
 fn supply_for(need: Int?, packs: [Pack]) -> Supply {

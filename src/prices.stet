@@ -1,6 +1,7 @@
 // The supplier's price list: a CSV file with a row for each pack.
 import decimal
 import ./mistake { Mistake }
+import ./product { Product }
 import ./rows { Row }
 
 // Quantities are counted in tenths of their unit, and money in cents.
@@ -9,7 +10,7 @@ pub type Price = Int where 0 <= it <= 100_000_000
 
 pub data Pack { name: Text, holds: Holds, price: Price }
 
-pub type Prices { by_material: Map<(Text, Text), List<Pack>> }
+pub type Prices { by_product: Map<Product, List<Pack>> }
 
 const columns: List<Text> = ["material", "unit", "pack", "holds", "price"]
 
@@ -24,43 +25,40 @@ pub fn read(text: Str) -> Prices {
   reader = rows.open(text) else fail Mistake { line: 1, message: "the price list has no heading" }
   reader.check_heading(columns, column => "a price list has no column called {column}")
 
-  var prices = Prices { by_material: Map() }, lines = Map<(Text, Text, Text), Int>()
+  var prices = Prices { by_product: Map() }, lines = Map<(Product, Text), Int>()
   body = reader.body()
   for done, line in body {
     invariant prices.pack_count() == body[..done].count(it => reader.has_row(it))
     invariant every earlier in body[..done] { prices.has_pack_of(reader, earlier) }
 
     row = reader.row(line) else continue
-    label = filled(row, "material")
-    unit: Text = row.cells.get("unit") else ""
+    product = Product { label: filled(row, "material"), unit: row.cells.get("unit") else "" }
     pack = read_pack(row)
-    if lines.get((label, unit, pack.name)) is some(first) {
-      fail row.mistake("the pack {pack.name} of {label} is already on line {first}")
+    if lines.get((product, pack.name)) is some(first) {
+      fail row.mistake("the pack {pack.name} of {product.label} is already on line {first}")
     }
 
-    lines[(label, unit, pack.name)] = row.line
-    prices.by_material.get_or_insert((label, unit), []).push(pack)
+    lines[(product, pack.name)] = row.line
+    prices.by_product.get_or_insert(product, []).push(pack)
   }
 
   prices
 }
 
-spec fn Prices.pack_count(self) -> Int { @by_material.values().sum(packs => packs.size) }
+spec fn Prices.pack_count(self) -> Int { @by_product.values().sum(packs => packs.size) }
 
 spec fn Prices.has_pack_of(self, reader: rows.Reader, line: Int) -> Bool {
   if reader.has_row(line) {
     reader.row(line) returns some(row)
       and row.cells.get("material") is some(label)
       and read_pack(row) returns pack
-      and @by_material.get((label, row.cells.get("unit") else "")) is some(packs)
+      and @by_product.get(Product { label, unit: row.cells.get("unit") else "" }) is some(packs)
       and packs.has(pack)
   }
 }
 
-// Returns a material's packs, in the order that they're listed.
-pub fn Prices.packs(self, label: Text, unit: Text) -> [Pack] {
-  @by_material.get((label, unit)) else []
-}
+// Returns a product's packs, in the order that they're listed.
+pub fn Prices.packs(self, product: Product) -> [Pack] { @by_product.get(product) else [] }
 
 fn filled(row: Row, column: Str) -> Text {
   row.cells.get(column) else fail row.mistake("this row has nothing under {column}")

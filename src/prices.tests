@@ -7,7 +7,7 @@ fn refusal(text: Str) -> Text { refusal_of(() => read(text)) }
 fn row_refusal(lines: Str) -> Text { refusal("{heading}\n{lines}") }
 
 fn only_pack(holds: Str, price: Str) -> Pack {
-  read("{heading}\ntile,m,roll,{holds},{price}").packs("tile", "m")[0]
+  read("{heading}\ntile,m,roll,{holds},{price}").packs(Product { label: "tile", unit: "m" })[0]
 }
 
 test "a spreadsheet's export is read, with its columns in any order" {
@@ -17,17 +17,19 @@ test "a spreadsheet's export is read, with its columns in any order" {
       + ",,,,,,,\r\n,fittings,,,,,,\r\n31,,each,1,,guard,,\r\n"
       + "2300,,maxi roll,900,m,\"4\"\" tile, socked\",,\r\n"
   )
-  expect prices.packs(`4" tile, socked`, "m") == [
+  expect prices.packs(Product { label: `4" tile, socked`, unit: "m" }) == [
     Pack { name: "coil", holds: 762, price: 24075 },
     Pack { name: "maxi roll", holds: 9000, price: 230000 },
   ]
-  expect prices.packs("guard", "") == [Pack { name: "each", holds: 10, price: 3100 }]
+  expect prices.packs(Product { label: "guard", unit: "" })
+    == [Pack { name: "each", holds: 10, price: 3100 }]
 }
 
 test "a label and a unit have to match exactly" {
   prices = read("{heading}\ntile,m,roll,1,1\ntile,ft,roll,2,1\nTile,m,roll,3,1\ntile,m,Roll,4,1")
-  expect prices.packs("tile", "m").map(pack => pack.holds) == [10, 40]
-  expect prices.packs("tile", each("", "M")).is_empty() and prices.packs("tile ", "m").is_empty()
+  expect prices.packs(Product { label: "tile", unit: "m" }).map(pack => pack.holds) == [10, 40]
+  expect prices.packs(Product { label: "tile", unit: each("", "M") }).is_empty()
+    and prices.packs(Product { label: "tile ", unit: "m" }).is_empty()
 }
 
 test "numbers are exact, up to their limits" {

@@ -52,7 +52,7 @@ fn total_line(order: Order) -> Text {
 }
 
 fn item_lines(item: Item) -> Text {
-  unit: Text = if item.unit.is_empty() { "" } else { " {item.unit}" }
+  unit: Text = if item.product.unit.is_empty() { "" } else { " {item.product.unit}" }
   rest: Text = match item.supply {
     :nothing_needed => "nothing to order\n"
     :unorderable => "can't be ordered\n"
@@ -61,7 +61,7 @@ fn item_lines(item: Item) -> Text {
       "spare {quantity(spare)}{unit}\n{lots.map(lot => lot_line(lot)).join("")}"
   }
 
-  "{item.label}: need {item.need.map(need => quantity(need)) else "?"}{unit}, {rest}"
+  "{item.product.label}: need {item.need.map(need => quantity(need)) else "?"}{unit}, {rest}"
 }
 
 fn lot_line(lot: Lot) -> Text {
@@ -84,10 +84,17 @@ fn csv_text(order: Order) -> Text {
 
 fn lot_cells(item: Item, lot: Lot) -> List<Text> {
   // They're the item's material and unit, and just what the plain quote says of the pack.
-  claim result.size == 6 and result[0] == item.label and result[1] == item.unit
+  claim result.size == 6 and result[0] == item.product.label and result[1] == item.product.unit
   claim lot_line(lot) == "  {result[3]} x {result[2]} at {result[4]} = {result[5]}\n"
 
-  [item.label, item.unit, lot.pack.name, "{lot.count}", money(lot.pack.price), money(lot.cost())]
+  [
+    item.product.label,
+    item.product.unit,
+    lot.pack.name,
+    "{lot.count}",
+    money(lot.pack.price),
+    money(lot.cost()),
+  ]
 }
 
 fn csv_row(cells: [Text]) -> Text {

@@ -161,7 +161,7 @@ fn Findings.add_bill(edit self, sheet: Sheet, bill: Bill) {
 
   for line in bill.lines {
     if line.quantity is none {
-      @problems.push("{line.label}: the total is too large, beyond 10^15\n")
+      @problems.push("{line.product.label}: the total is too large, beyond 10^15\n")
     }
   }
 }
@@ -231,7 +231,7 @@ fn materials_table(bill: Bill) -> Text {
   claim if bill.omissions.size > 0 { result.starts_with("MATERIALS (INCOMPLETE") }
 
   rows: List<List<Text>> = bill.lines.map(line => {
-    [line.label, line.quantity.map(it => it.brief()) else "?", line.unit]
+    [line.product.label, line.quantity.map(it => it.brief()) else "?", line.product.unit]
   })
 
   body = unicode.format_table(rows, [:left, :right, :left])

@@ -3,6 +3,7 @@ import csv
 import random { Rng }
 import ./plan
 import ./prices
+import ./product { Product }
 import ./rules
 import ./samples { draw_spaces, every_typing }
 
@@ -33,7 +34,7 @@ fn File.cells(self, row: Int, names: Names = :awkward) -> List<Text> {
 fn File.read_back(self, text: Str) -> List<List<Text>> {
   if self is :price_list {
     return prices.read(text)
-      .packs("tile", "m")
+      .packs(Product { label: "tile", unit: "m" })
       .map(pack => ["tile", "m", pack.name, "{pack.holds / 10}", "{pack.price / 100}"])
   }
 

@@ -7,70 +7,64 @@ import ./sheet { Sheet }
 import ./spaces
 
 pub fn add_up(sheet: Sheet) -> Bill {
-  // The bill is made from one entry for each material of each pipe, and no others.
-  claim every pipe: Size {
-    every key: MaterialKey {
-      count_of(result.entries, pipe, key) == if has_material(sheet, pipe, key) { 1 } else { 0 }
-    }
-  }
-
-  // Each entry has that pipe's own amount of that material.
-  claim every entry in result.entries {
-    sheet.field.kind(entry.pipe).materials.get(entry.material) is some(material)
-      and identical(entry.amount, measure(sheet, entry.pipe, material))
-  }
+  // Each material of each pipe is in the bill once, with that pipe's own amount.
+  claim covers_first(sheet, result.entries, sheet.field.pipe_count())
+  claim are_measured(sheet, result.entries)
 
   var tally = Tally.new()
   for pipe in 0..sheet.field.pipe_count() {
-    invariant every other: Size {
-      every key: MaterialKey {
-        count_of(tally.entries, other, key)
-          == if other < pipe and has_material(sheet, other, key) { 1 } else { 0 }
-      }
-    }
+    invariant covers_first(sheet, tally.entries, pipe) and are_measured(sheet, tally.entries)
 
-    invariant every entry in tally.entries {
-      has_material(sheet, entry.pipe, entry.material)
-        and measure(
-          sheet,
-          entry.pipe,
-          sheet.field.kind(entry.pipe).materials[entry.material],
-        ) returns _
-        and entry.amount
-          == measure(sheet, entry.pipe, sheet.field.kind(entry.pipe).materials[entry.material])
-    }
-
-    materials = sheet.field.kind(pipe).materials
-    for key, material in materials {
-      invariant every other: Size {
-        every done: MaterialKey {
-          count_of(tally.entries, other, done)
-            == if (other < pipe or (other == pipe and not _rest.has(done)))
-                and has_material(sheet, other, done) {
-                  1
-                } else {
-                  0
-                }
-        }
-      }
-
-      invariant every entry in tally.entries {
-        has_material(sheet, entry.pipe, entry.material)
-          and measure(
-            sheet,
-            entry.pipe,
-            sheet.field.kind(entry.pipe).materials[entry.material],
-          ) returns _
-          and entry.amount
-            == measure(sheet, entry.pipe, sheet.field.kind(entry.pipe).materials[entry.material])
-      }
-
-      entry = Entry { pipe, material: key, amount: measure(sheet, pipe, material) }
-      tally.add(entry, sheet.field.rules.rank_of(material))
-    }
+    add_pipe(edit tally, sheet, pipe)
   }
 
   tally.bill()
+}
+
+fn add_pipe(edit tally: Tally, sheet: Sheet, pipe: Size) {
+  proved require are_measured(sheet, tally.entries)
+  claim are_measured(sheet, tally.entries)
+  claim if covers_first(sheet, (old tally).entries, pipe) {
+    covers_first(sheet, tally.entries, pipe + 1)
+  }
+
+  materials = sheet.field.kind(pipe).materials
+  for key, material in materials {
+    invariant are_measured(sheet, tally.entries)
+    invariant every other: Size {
+      every done: MaterialKey {
+        count_of(tally.entries, other, done) - count_of((old tally).entries, other, done)
+          == if other == pipe and has_material(sheet, pipe, done) and not _rest.has(done) {
+            1
+          } else {
+            0
+          }
+      }
+    }
+
+    entry = Entry { pipe, material: key, amount: measure(sheet, pipe, material) }
+    tally.add(entry, sheet.field.rules.rank_of(material))
+  }
+}
+
+// There's one entry for each material of the first `pipe_count` pipes, and no others.
+spec fn covers_first(sheet: Sheet, entries: [Entry], pipe_count: Int) -> Bool {
+  every pipe: Size {
+    every key: MaterialKey {
+      count_of(entries, pipe, key)
+        == if pipe < pipe_count and has_material(sheet, pipe, key) { 1 } else { 0 }
+    }
+  }
+}
+
+// Each entry has its own pipe's amount of its own material.
+spec fn are_measured(sheet: Sheet, entries: [Entry]) -> Bool {
+  every entry in entries {
+    has_material(sheet, entry.pipe, entry.material)
+      and sheet.field.kind(entry.pipe).materials.get(entry.material) is some(material)
+      and measure(sheet, entry.pipe, material) returns _
+      and identical(entry.amount, measure(sheet, entry.pipe, material))
+  }
 }
 
 spec fn count_of(entries: [Entry], pipe: Int, key: MaterialKey) -> Int {

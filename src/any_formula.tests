@@ -1,5 +1,6 @@
 // Reports on formulas of every form, most of which make no sense. There's no model of their
 // answers, so this only looks for a panic, or a report that's at odds with itself.
+import ./explain
 import ./report
 import ./samples { field_of }
 import ./sheet { Sheet }
@@ -61,5 +62,5 @@ test "any formula can be reported on, and a sound report has no gaps" (sample: S
   expect written.is_sound == not written.text.contains("?")
   expect written.is_sound == written.text.ends_with("5 passed, 0 failed.\n")
   expect written.is_sound == written.text.contains("MATERIALS\nit  5")
-  for cell in 0..laid.cell_count() { _ = report.explain(worked, cell, :whole_field) }
+  for cell in 0..laid.cell_count() { _ = explain.write(worked, cell, :whole_field) }
 }

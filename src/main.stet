@@ -2,12 +2,14 @@
 import cli
 import io
 import ./circle
+import ./explain
 import ./field { Cell, Field }
 import ./mistake { Mistake }
+import ./output { Output }
 import ./plan
 import ./prices { Prices }
 import ./quote
-import ./report { Report }
+import ./report
 import ./rules
 import ./sheet { Sheet }
 
@@ -73,13 +75,13 @@ fn find_cell(field: Field, pipe_name: Str, attribute: Str) -> Cell {
   }
 }
 
-fn run(command: Command) -> Report {
+fn run(command: Command) -> Output {
   match command {
     :report(rules_file, plan_file) => report.write(work_out(load(rules_file, plan_file)))
     :explain(rules_file, plan_file, pipe, attribute, options) => {
       laid = load(rules_file, plan_file)
       cell = find_cell(laid, pipe, attribute)
-      report.explain(work_out(laid), cell, if options.all { :whole_field } else { :this_pipe })
+      explain.write(work_out(laid), cell, if options.all { :whole_field } else { :this_pipe })
     }
     :quote(rules_file, plan_file, prices_file, options) => {
       laid = load(rules_file, plan_file)
@@ -98,7 +100,7 @@ fn main() -> u8 {
   claim every report.write returned written { written.is_sound or result != 0 }
   claim every report.write returned written { not written.is_sound or result is 0 | 3 }
   claim if report.write never called and quote.write never called {
-    every report.explain returned written { written.is_sound or result != 0 }
+    every explain.write returned written { written.is_sound or result != 0 }
   }
 
   claim every quote.write returned written {

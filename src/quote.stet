@@ -6,13 +6,14 @@ import decimal
 import ./materials
 import ./mix { Lot }
 import ./order { Item, Order }
+import ./output { Output }
 import ./prices { Prices }
-import ./report { Report }
+import ./report
 import ./sheet { Sheet }
 
 pub type Layout = plain | csv
 
-pub fn write(sheet: Sheet, prices: Prices, layout: Layout) -> Report {
+pub fn write(sheet: Sheet, prices: Prices, layout: Layout) -> Output {
   claim result.is_sound
     == (Order.new(materials.add_up(sheet), prices).is_complete and report.assess(sheet).is_sound)
 
@@ -23,7 +24,7 @@ pub fn write(sheet: Sheet, prices: Prices, layout: Layout) -> Report {
 
   assessed = report.assess(sheet)
   order = Order.new(assessed.bill, prices)
-  Report {
+  Output {
     text: match layout {
       :plain => "{plain_text(order)}\n{assessed.last_line}"
       :csv => csv_text(order)

@@ -2,6 +2,7 @@
 // program. Its fields come from worlds.tests. sums.tests has a much smaller model, which tries the
 // order of evaluation more closely.
 import decimal
+import ./explain
 import ./report
 import ./samples { field_of }
 import ./schedule { Circle }
@@ -470,7 +471,7 @@ fn compare_details(world: World) -> List<Text> {
   for (pipe, name), _ in answers {
     if world.pipes[pipe].given.has(name) { continue }
     cell = laid.find_cell(pipe, name) else panic("the pipe has it")
-    found = details_in(report.explain(worked, cell, :this_pipe).text)
+    found = details_in(explain.write(worked, cell, :this_pipe).text)
     term = world.whole_kind(world.pipes[pipe].kind).attributes[name]
     expect found == View { world, answers, pipe }.details(term, [])
     all_found.append(found)

@@ -1,16 +1,15 @@
-// The reports on a whole field, and on one figure.
+// The report on a whole field.
 import unicode
 import ./bill { Bill }
 import ./checks { Check }
-import ./field { Cell }
+import ./explain
 import ./formula { Formula }
 import ./materials
 import ./outcome { Fault }
+import ./output { Output }
 import ./rules { Column }
 import ./sheet { Sheet }
-import ./workings { Reach }
-
-pub data Report { text: Text, is_sound: Bool }
+import ./workings
 
 // What a report has to say about a field, before it's laid out.
 pub type Assessment {
@@ -29,7 +28,7 @@ type Findings {
   held_up: List<Text> = [],   // what is left open by those problems
 }
 
-pub fn write(sheet: Sheet) -> Report {
+pub fn write(sheet: Sheet) -> Output {
   claim result.is_sound == assess(sheet).is_sound
 
   assessed = assess(sheet)
@@ -41,7 +40,7 @@ pub fn write(sheet: Sheet) -> Report {
     section("LEFT OPEN", assessed.findings.held_up.join("")),
     assessed.last_line,
   ]
-  Report {
+  Output {
     text: sections.filter(text => not text.is_empty()).join("\n"),
     is_sound: assessed.is_sound,
   }
@@ -101,23 +100,6 @@ pub fn assess(sheet: Sheet) -> Assessment {
     is_sound: findings.is_empty()
       and every cell in 0..sheet.field.cell_count() { sheet.outcome(cell) is :known(_) },
     findings,
-  }
-}
-
-pub fn explain(sheet: Sheet, cell: Cell, reach: Reach) -> Report {
-  claim result.is_sound == (sheet.outcome(cell) is :known(_))
-
-  outcome = sheet.outcome(cell)
-  answer = match outcome {
-    :known(known) => " = {known.written()}"
-    :unknown(:problem(reason)) => ": {reason}"
-    :unknown(:blocked(cause)) =>
-      ": depends on {sheet.field.cell_name(cause)}, which couldn't be worked out"
-  }
-
-  Report {
-    text: "{sheet.field.cell_name(cell)}{answer}\n{workings.of_cell(sheet, cell, reach)}",
-    is_sound: outcome is :known(_),
   }
 }
 
@@ -247,7 +229,7 @@ fn list_problems(sheet: Sheet) -> List<Text> {
   var problems = List<Text>()
   for cell in 0..sheet.field.cell_count() {
     if sheet.outcome(cell) is :unknown(:problem(_)) {
-      problems.push(explain(sheet, cell, :this_pipe).text)
+      problems.push(explain.write(sheet, cell, :this_pipe).text)
     }
   }
 

@@ -1,11 +1,11 @@
 import ./samples { field_of, five_pipes }
 
-fn reported(rules_text: Str, plan_text: Str = five_pipes) -> Report {
+fn reported(rules_text: Str, plan_text: Str = five_pipes) -> Output {
   write(Sheet.new(field_of(rules_text, plan_text)))
 }
 
 // Returns all that follows the table of pipes.
-fn Report.findings(self) -> Text { (@text.cut_text("\n\n").1 else "").trim_end() }
+fn Output.findings(self) -> Text { (@text.cut_text("\n\n").1 else "").trim_end() }
 
 test "a failed check is shown with its workings" {
   written = reported("""

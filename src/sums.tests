@@ -3,7 +3,7 @@
 // reference.tests has a model of the whole language, but can only sample its fields. Here every
 // formula is a sum, so all the simplest sets of them can be tried, and a field that fails shrinks
 // to a few addends.
-import ./report
+import ./explain
 import ./samples { field_of }
 import ./schedule { Circle }
 import ./sheet { Sheet }
@@ -94,7 +94,7 @@ fn compare(model: SumField) {
       expected = model.value(pipe, name) else panic("a circle was missed")
       cell = laid.find_cell(pipe, name.name) else panic("every pipe has it")
       expect worked.outcome(cell) is :known(known) and known.written() == "{expected}"
-      expect report.explain(worked, cell, :whole_field).text
+      expect explain.write(worked, cell, :whole_field).text
         .starts_with("{pipe}.{name.name} = {expected}\n")
     }
   }

@@ -3,30 +3,30 @@ part proofs/quote
 
 import csv
 import decimal
+import ./assessment { Assessment }
 import ./materials
 import ./mix { Lot }
 import ./order { Item, Order }
 import ./output { Output }
 import ./prices { Prices }
-import ./report
 import ./sheet { Sheet }
 
 pub type Layout = plain | csv
 
 pub fn write(sheet: Sheet, prices: Prices, layout: Layout) -> Output {
   claim result.is_sound
-    == (Order.new(materials.add_up(sheet), prices).is_complete and report.assess(sheet).is_sound)
+    == (Order.new(materials.add_up(sheet), prices).is_complete and Assessment.new(sheet).is_sound)
 
   // Rows that leave something out say so.
   claim if layout is :csv and not Order.new(materials.add_up(sheet), prices).is_complete {
     result.text.ends_with(incomplete_row)
   }
 
-  assessed = report.assess(sheet)
+  assessed = Assessment.new(sheet)
   order = Order.new(assessed.bill, prices)
   Output {
     text: match layout {
-      :plain => "{plain_text(order)}\n{assessed.last_line}"
+      :plain => "{plain_text(order)}\n{assessed.summary()}"
       :csv => csv_text(order)
     },
     is_sound: order.is_complete and assessed.is_sound,

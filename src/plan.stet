@@ -11,59 +11,33 @@ pub data Plan { pipes: List<Pipe>, tree: Tree }
 pub data Pipe {
   name: Text,
   kind: Size,           // its position among the rules' kinds
+  into: Text?,          // the name of the pipe below
   given: List<Value?>,  // what the plan says for each of the kind's attributes
   line: Int,
 }
 
-const layout_columns: List<Text> = ["pipe", "kind", "into"]
+pub const layout_columns: List<Text> = ["pipe", "kind", "into"]
+
+const no_pipes = Mistake { line: 1, message: "the plan has no pipes" }
 
 pub fn read(text: Str, rules: Rules) -> Plan {
-  // Each row is exactly one pipe, which is read from that row alone.
   claim if succeeds {
-    rows.open(text) returns some(file)
-      and result.pipes.map(pipe => pipe.line) == file.body().filter(line => file.has_row(line))
-      and every pipe in result.pipes { is_read_from(file, rules, pipe) }
+    rows.open(text) returns some(file) and are_rows_of(file, rules, result.pipes)
   }
 
-  reader = rows.open(text) else fail describe(:no_pipes, [])
+  reader = rows.open(text) else fail no_pipes
   reader.check_heading(layout_columns, column => objection(column, rules))
+  roster = read_pipes(reader, rules)
+  below = roster.pipes.map(pipe => roster.below(pipe))
+  tree = Tree.new(below) catch problem { fail describe(problem, roster.pipes) }
+  Plan { pipes: roster.pipes, tree }
+}
 
-  var pipes = List<Pipe>(), targets = List<Text?>(), numbers = Map<Text, Size>()
-  gaps = rules.kinds.map(kind => kind.gap())
-  body = reader.body()
-  for done, line in body {
-    invariant pipes.map(pipe => pipe.line) == body[..done].filter(it => reader.has_row(it))
-
-    row = reader.row(line) else continue
-    pipe = read_pipe(row, rules)
-    if gaps[pipe.kind] is some(gap) {
-      fail row.mistake("{pipe.name} can't be of this kind, as {gap.message}")
-    }
-
-    if numbers.get(pipe.name) is some(first) {
-      fail row.mistake("{pipe.name} is already on line {pipes[first].line}")
-    }
-
-    numbers[pipe.name] = pipes.size
-    targets.push(row.cells.get("into"))
-    pipes.push(pipe)
-  }
-
-  var below = List<Size?>()
-  for at, pipe in pipes {
-    name = targets[at] else {
-      below.push(none)
-      continue
-    }
-
-    below.push(numbers.get(name) else fail Mistake {
-      line: pipe.line,
-      message: "{pipe.name} drains into {name}, which isn't in the plan",
-    })
-  }
-
-  tree = Tree.new(below) catch problem { fail describe(problem, pipes) }
-  Plan { pipes, tree }
+// Each row is exactly one pipe, which is read from that row alone.
+spec fn are_rows_of(reader: rows.Reader, rules: Rules, pipes: [Pipe]) -> Bool {
+  reader.body() returns _
+    and pipes.map(pipe => pipe.line) == reader.body().filter(line => reader.has_row(line))
+    and every pipe in pipes { is_read_from(reader, rules, pipe) }
 }
 
 spec fn is_read_from(reader: rows.Reader, rules: Rules, pipe: Pipe) -> Bool {
@@ -78,6 +52,49 @@ fn objection(column: Str, rules: Rules) -> Text? {
   "no kind of pipe has an input called {column}"
 }
 
+// The pipes before they're joined, and the position of each one's name.
+type Roster { pipes: List<Pipe> = [], positions: Map<Text, Size> = Map() }
+
+fn Roster.add(edit self, take pipe: Pipe) {
+  if @positions.get(pipe.name) is some(first) {
+    fail pipe.mistake("{pipe.name} is already on line {@pipes[first].line}")
+  }
+
+  @positions[pipe.name] = @pipes.size
+  @pipes.push(pipe)
+}
+
+// Returns none for a pipe at the outlet.
+fn Roster.below(self, pipe: Pipe) -> Size? {
+  name = try pipe.into
+  @positions.get(name)
+    else fail pipe.mistake("{pipe.name} drains into {name}, which isn't in the plan")
+}
+
+fn Pipe.mistake(self, take message: Text) -> Mistake { Mistake { line: @line, message } }
+
+// Each row is checked in full before the next is read, so that the first bad one is reported.
+fn read_pipes(reader: rows.Reader, rules: Rules) -> Roster {
+  claim if succeeds { are_rows_of(reader, rules, result.pipes) }
+
+  gaps = rules.kinds.map(kind => kind.gap())
+  body = reader.body()
+  var roster = Roster {}
+  roster.positions.reserve(body.size)
+  for done, line in body {
+    invariant roster.pipes.map(pipe => pipe.line) == body[..done].filter(it => reader.has_row(it))
+
+    pipe = read_pipe(reader.row(line) else continue, rules)
+    if gaps[pipe.kind] is some(gap) {
+      fail pipe.mistake("{pipe.name} can't be of this kind, as {gap.message}")
+    }
+
+    roster.add(pipe)
+  }
+
+  roster
+}
+
 fn read_pipe(row: Row, rules: Rules) -> Pipe {
   name = row.cells.get("pipe") else fail row.mistake("this pipe has no name")
   kind_name = row.cells.get("kind") else fail row.mistake("{name} has no kind")
@@ -90,7 +107,7 @@ fn read_pipe(row: Row, rules: Rules) -> Pipe {
   }
 
   given = kind.attributes.map(attribute => read_input(row, name, attribute))
-  Pipe { name, kind: at, given, line: row.line }
+  Pipe { name, kind: at, into: row.cells.get("into"), given, line: row.line }
 }
 
 fn read_input(row: Row, pipe: Str, attribute: Attribute) -> Value? {
@@ -115,18 +132,14 @@ fn read_input(row: Row, pipe: Str, attribute: Attribute) -> Value? {
 
 fn describe(problem: tree.NotATree, pipes: [Pipe]) -> Mistake {
   match problem {
-    :no_pipes => Mistake { line: 1, message: "the plan has no pipes" }
-    :two_outlets(first, second) => Mistake {
-      line: pipes[second].line,
-      message: "{pipes[first].name} and {pipes[second].name} both have a blank `into`, but a field has one outlet",
-    }
+    :no_pipes => no_pipes
+    :two_outlets(first, second) => pipes[second].mistake(
+      "{pipes[first].name} and {pipes[second].name} both have a blank `into`, but a field has one outlet"
+    )
     :ring(ring) => {
       start = pipes[ring[0]]
       path = ring.map(pipe => pipes[pipe].name).join(" -> ")
-      Mistake {
-        line: start.line,
-        message: "the water never reaches the outlet: {path} -> {start.name}",
-      }
+      start.mistake("the water never reaches the outlet: {path} -> {start.name}")
     }
   }
 }

@@ -49,6 +49,11 @@ test "no cell is guessed at or ignored" {
   expect refusal("pipe,kind,into,grade,grade") == "1: there are two columns called grade"
 }
 
+test "the first bad row is reported, before the pipes are joined" {
+  expect row_refusal("A,main,Z,1,\nA,main,,1,\nB,mian,A,1,") == "3: A is already on line 2"
+  expect row_refusal("A,main,Z,1,\nA,base,,1,\nB,mian,A,1,").starts_with("3: A can't be of this")
+}
+
 test "capitals count in a name" {
   expect row_refusal("A,main,,1,\na,main,A,1,") == "accepted"
   expect row_refusal("A,main,,1,\nB,main,a,1,") == "3: B drains into a, which isn't in the plan"

@@ -5,6 +5,7 @@ import ./bill { Bill }
 import ./checks { Check }
 import ./explain
 import ./output { Output }
+import ./plan { layout_columns }
 import ./rules { Column }
 import ./sheet { Sheet }
 import ./workings
@@ -65,15 +66,14 @@ fn describe(sheet: Sheet, unanswered: Unanswered) -> Text {
 fn pipe_table(sheet: Sheet) -> Text {
   field = sheet.field
   columns = field.rules.columns
-  layout: List<Text> = ["pipe", "kind", "into"]
-  var rows: List<List<Text>> = [layout + columns.map(column => column.name)]
+  var rows: List<List<Text>> = [layout_columns + columns.map(column => column.name)]
   for pipe, into in field.plan.tree.below {
     target = if into is some(next) { field.pipe_name(next) } else { "(outlet)" }
     start: List<Text> = [field.pipe_name(pipe), field.kind(pipe).name, target]
     rows.push(start + columns.map(column => table_entry(sheet, pipe, column)))
   }
 
-  alignments = layout.map(_ => unicode.Align.left) + columns.map(_ => unicode.Align.right)
+  alignments = layout_columns.map(_ => unicode.Align.left) + columns.map(_ => unicode.Align.right)
   "PIPES\n{unicode.format_table(rows, alignments)}"
 }
 

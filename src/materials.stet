@@ -1,10 +1,10 @@
 // Measures the materials of the whole field.
 import ./bill { Amount, Bill, Entry, Omission, Portion, Tally }
+import ./characters { trim_spaces }
 import ./number { Units }
 import ./product { Product }
 import ./rules { Material, MaterialKey }
 import ./sheet { Sheet }
-import ./spaces
 
 pub fn add_up(sheet: Sheet) -> Bill {
   // Each material of each pipe is in the bill once, with that pipe's own amount.
@@ -119,6 +119,6 @@ fn measure(sheet: Sheet, pipe: Size, material: Material) -> Amount {
     }
   }
 
-  product = Product { label: spaces.trim(label), unit: material.unit }
+  product = Product { label: trim_spaces(label), unit: material.unit }
   :counted(Portion { product, figures, quantity })
 }

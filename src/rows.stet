@@ -3,9 +3,8 @@
 // Each line is split into cells by itself. Ordinary CSV lets a quoted cell run over several lines,
 // and then two stray quote marks make one remark of all the rows between them.
 import scan
+import ./characters { has_control_character, is_space, trim_spaces }
 import ./mistake { Mistake }
-import ./source
-import ./spaces
 
 pub data Row { cells: Map<Text, Text>, line: Int }  // Blank cells and remarks are left out.
 
@@ -104,7 +103,7 @@ pub fn Reader.row(self, line: Int) -> Row? {
     cell = cells[at]
     if cell.is_empty() or is_remark(column) { continue }
     if column.is_empty() { fail row.mistake("column {at + 1} has no heading") }
-    if source.has_control_character(cell) {
+    if has_control_character(cell) {
       fail row.mistake("there's a control character under {column}")
     }
 
@@ -129,7 +128,7 @@ fn split_cells(written: Str, line: Int) -> List<Text> {
   var input = scan.new(written), cells = List<Text>()
   loop {
     cell = next_cell(edit input) catch bad { fail Mistake { line, message: bad.message } }
-    cells.push(spaces.trim(cell))
+    cells.push(trim_spaces(cell))
     if not input.eat(",") { return cells }
   }
 }
@@ -154,8 +153,10 @@ fn next_cell(edit input: scan.Scanner) -> Text {
   }
 }
 
+// A CR is left for `next_cell` to refuse. Some spreadsheets end a row with just a CR, so skipping
+// one as a space could run two rows together.
 fn skip_spaces(edit input: scan.Scanner) {
-  _ = input.eat_chars_while(c => spaces.is_space(c) and c != '\r')
+  _ = input.eat_chars_while(c => is_space(c) and c != '\r')
 }
 
 // Some spreadsheets end a row with just a CR, so quotes can't reach past one of those either.

@@ -1,5 +1,6 @@
 // The contractor's rules file: the kinds of pipe, and the formulas for each.
 import ./catalog
+import ./characters { trim_spaces }
 import ./effort { Effort }
 import ./formula { Formula }
 import ./library { Definition, Library }
@@ -7,7 +8,6 @@ import ./mistake { Mistake }
 import ./number { Places }
 import ./parser
 import ./source { Block, Statement }
-import ./spaces
 
 pub data Rules {
   library: Library,
@@ -244,14 +244,14 @@ fn Kind.add_material(edit self, take statement: Statement, known: Library) -> Me
 
 // Returns the name, which has no spaces at its ends or just inside a brace, and its pieces.
 fn read_material_name(written_name: Str, line: Int, known: Library) -> (Text, List<Piece>) {
-  var name = "", pieces = List<Piece>(), rest = spaces.trim(written_name)
+  var name = "", pieces = List<Piece>(), rest = trim_spaces(written_name)
   loop {
     (words, opened) = rest.cut('{')
     name.add(words)
     pieces.push(:words(words))
     (inside, closed) = (opened else return (name, pieces)).cut('}')
     rest = closed else fail Mistake { line, message: "a brace isn't closed" }
-    written = spaces.trim(inside)
+    written = trim_spaces(inside)
     statement = source.fragment(written, line)
       else fail Mistake { line, message: "these braces are empty" }
     name.add("\{{written}}")

@@ -1,5 +1,6 @@
 // Splits a rules file into tokens, and groups them by how the lines are indented.
 import scan
+import ./characters { has_control_character }
 import ./mistake { Mistake }
 
 pub type TokenKind = word | number | quoted | symbol
@@ -108,8 +109,6 @@ fn quoted_text(edit input: scan.Scanner, line: Int) -> Text {
 
   text
 }
-
-pub fn has_control_character(text: Str) -> Bool { text.chars.any(c => c.is_unsafe_to_print()) }
 
 pub fn Block.keyword(self) -> Str { @head.tokens[0].text }
 pub fn Block.heading(self) -> Statement { Statement { tokens: @head.tokens } }

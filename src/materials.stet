@@ -42,8 +42,7 @@ fn add_pipe(edit tally: Tally, sheet: Sheet, pipe: Size) {
       }
     }
 
-    entry = Entry { pipe, material: key, amount: measure(sheet, pipe, material) }
-    tally.add(entry, sheet.field.rules.rank_of(material))
+    tally.add(Entry { pipe, material: key, amount: measure(sheet, pipe, material) }, material.rank)
   }
 }
 

@@ -9,12 +9,7 @@ import ./number { Places }
 import ./parser
 import ./source { Block, Statement }
 
-pub data Rules {
-  library: Library,
-  kinds: List<Kind> = [],
-  columns: List<Column> = [],
-  material_ranks: Map<Text, Size> = Map(),  // by name, numbered in the order that they first come
-}
+pub data Rules { library: Library, kinds: List<Kind> = [], columns: List<Column> = [] }
 
 pub data Kind {
   name: Text,
@@ -38,6 +33,7 @@ pub data Material {
   pieces: List<Piece>,  // the name, split at the formulas in its braces
   unit: Text,
   quantity: Formula,
+  rank: Size = 0,  // for the order of the bill, which is set once all the kinds are read
 }
 
 // A kind has one material for each name and unit.
@@ -61,6 +57,7 @@ pub fn read(text: Str) -> Rules {
     fail Mistake { line: 1, message: "no kind of pipe is defined" }
   }
 
+  rules.rank_materials()
   for kind in rules.kinds { rules.check_names(kind, parents.has(kind.name)) }
   for block in blocks {
     if block.keyword() == "show" { rules.add_columns(block.joined()) }
@@ -132,15 +129,15 @@ fn read_library_name(edit statement: Statement, known: Library) -> Text {
 
 pub fn Rules.find_kind(self, name: Str) -> Size? { @kinds.find_where(kind => kind.name == name) }
 
-// Where the material stands in the list of materials.
-pub fn Rules.rank_of(self, material: Material) -> Size {
-  @material_ranks.get(material.name) else panic("the rules have this material")
-}
-
 pub fn Kind.attribute(self, name: Str) -> read Attribute? { @attributes[try @slots.get(name)] }
 
-fn Kind.formulas(self) -> List<Formula> {
-  var formulas = @attributes.filter_map(attribute => attribute.formula) + @checks.values()
+fn Kind.formulas(self) -> List<read Formula> {
+  var formulas = List<read Formula>()
+  for attribute in @attributes {
+    if attribute.formula is some(formula) { formulas.push(formula) }
+  }
+
+  for _, formula in @checks { formulas.push(formula) }
   for _, material in @materials {
     formulas.push(material.quantity)
     for piece in material.pieces {
@@ -162,6 +159,16 @@ pub fn Kind.gap(self) -> Mistake? {
   }
 
   none
+}
+
+// Numbers the materials' names in the order that they first come.
+fn Rules.rank_materials(edit self) {
+  var ranks = Map<Text, Size>()
+  for edit kind in @kinds {
+    for _, edit material in kind.materials {
+      material.rank = ranks.get_or_insert(material.name, ranks.size)
+    }
+  }
 }
 
 // A kind that others are like may leave gaps for them to fill.
@@ -201,9 +208,6 @@ fn Rules.add_kind(edit self, block: Block, edit parents: Set<Text>) {
     }
 
     defined.add(member.key)
-    if member.key is :material(key) and not @material_ranks.has(key.name) {
-      @material_ranks[key.name] = @material_ranks.size
-    }
   }
 
   @kinds.push(kind)

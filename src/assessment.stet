@@ -2,29 +2,19 @@
 import ./bill { Bill }
 import ./checks { Check }
 import ./field { Cell }
-import ./formula { Formula }
 import ./materials
-import ./outcome { Fault }
 import ./sheet { Sheet }
 
 pub type Assessment {
+  pub readonly problem_cells: List<Cell>,  // where trouble starts, and not what depends on those
+  pub readonly verdicts: Verdicts,
   pub readonly bill: Bill,
   pub readonly is_sound: Bool,
   pipe_count: Size,
-  problem_cells: List<Cell>,
-  verdicts: Verdicts,
 }
 
-// Only the checks that didn't pass are kept.
-type Verdicts { passed_count: Int = 0, unpassed: List<Check> = [] }
-
-// A check or a material of one pipe, and the formula of it that has no answer.
-pub data Unanswered { pipe: Size, subject: Subject, formula: read Formula, fault: read Fault }
-
-pub type Subject = check(title: Str) | material(written_name: Str)
-
-// A place where trouble starts. What only depends on one isn't another.
-pub type Problem = figure(Cell) | formula(Unanswered, reason: Str) | total_too_large(label: Str)
+// Only the checks that failed or are undecided are kept.
+pub data Verdicts { passed_count: Int = 0, unpassed: List<Check> = [] }
 
 pub fn Assessment.new(sheet: Sheet) -> Assessment {
   claim identical(result.bill, materials.add_up(sheet))
@@ -76,9 +66,12 @@ fn Verdicts.add(edit self, take all_made: List<Check>) {
   claim @unpassed.is_empty()
     == ((old @unpassed).is_empty() and every made in old all_made { made.verdict is :passed })
 
-  for made in take all_made {
-    if made.verdict is :passed { @passed_count += 1 } else { @unpassed.push(made) }
-  }
+  passed_count = all_made.count(made => made.verdict is :passed)
+  @passed_count += passed_count
+  if passed_count == all_made.size { return }
+
+  all_made.retain(made => made.verdict is not :passed)
+  @unpassed.append(all_made)
 }
 
 fn find_problem_cells(sheet: Sheet) -> List<Cell> {
@@ -90,48 +83,19 @@ fn find_problem_cells(sheet: Sheet) -> List<Cell> {
   cells
 }
 
-pub fn Assessment.failed_checks(self) -> List<Check> {
-  @verdicts.unpassed.filter(made => made.verdict is :failed)
-}
-
-pub fn Assessment.unanswered(self) -> List<Unanswered> {
-  var found = List<Unanswered>()
-  for made in @verdicts.unpassed {
-    :undecided(fault) = made.verdict else continue
-    found.push(Unanswered {
-      pipe: made.pipe,
-      subject: :check(made.title),
-      formula: made.formula,
-      fault,
-    })
-  }
-
-  for it in @bill.omissions {
-    subject = Subject.material(it.written_name)
-    found.push(Unanswered { pipe: it.pipe, subject, formula: it.formula, fault: it.fault })
-  }
-
-  found
-}
-
-pub fn Assessment.problems(self) -> List<Problem> {
-  var found = @problem_cells.map(cell => Problem.figure(cell))
-  for it in @unanswered() {
-    if it.fault is :problem(reason) { found.push(:formula(it, reason)) }
-  }
-
-  for line in @bill.lines {
-    if line.quantity is none { found.push(:total_too_large(line.product.label)) }
-  }
-
-  found
+// Counts the figures, checks, materials and totals where trouble starts.
+fn Assessment.problem_count(self) -> Int {
+  @problem_cells.size
+    + @verdicts.unpassed.count(made => made.verdict is :undecided(:problem(_)))
+    + @bill.omissions.count(omission => omission.fault is :problem(_))
+    + @bill.lines.count(line => line.quantity is none)
 }
 
 // The last line of a report or a plain quote.
 pub fn Assessment.summary(self) -> Text {
   failed_count = @verdicts.unpassed.count(made => made.verdict is :failed)
   undecided_count = @verdicts.unpassed.size - failed_count
-  problem_count = @problems().size
+  problem_count = @problem_count()
   var text = "{@pipe_count.with_noun("pipe", "pipes")}. Checks: "
   text.add("{@verdicts.passed_count.with_commas()} passed, {failed_count.with_commas()} failed")
   if undecided_count > 0 { text.add(", {undecided_count.with_commas()} undecided") }

@@ -1,9 +1,11 @@
 // Lays out the report on a whole field.
 import unicode
-import ./assessment { Assessment, Problem, Unanswered }
+import ./assessment { Assessment }
 import ./bill { Bill }
 import ./checks { Check }
 import ./explain
+import ./formula { Formula }
+import ./outcome { Fault }
 import ./output { Output }
 import ./plan { layout_columns }
 import ./rules { Column }
@@ -14,15 +16,13 @@ pub fn write(sheet: Sheet) -> Output {
   claim result.is_sound == Assessment.new(sheet).is_sound
 
   assessed = Assessment.new(sheet)
-  failed = assessed.failed_checks().map(made => failed_check_lines(sheet, made))
-  problems = assessed.problems().map(problem => problem_lines(sheet, problem))
-  left_open = assessed.unanswered().filter_map(it => left_open_line(sheet, it))
+  troubles = Troubles.new(sheet, assessed)
   sections: List<Text> = [
     pipe_table(sheet),
     materials_table(assessed.bill),
-    section("FAILED CHECKS", failed.join("\n")),
-    section("COULDN'T BE WORKED OUT", problems.join("\n")),
-    section("LEFT OPEN", left_open.join("")),
+    section("FAILED CHECKS", troubles.failed.join("\n")),
+    section("COULDN'T BE WORKED OUT", troubles.problems.join("\n")),
+    section("LEFT OPEN", troubles.left_open.join("")),
     assessed.summary(),
   ]
   Output {
@@ -35,31 +35,53 @@ fn section(title: Str, body: Str) -> Text {
   if body.is_empty() { "" } else { "{title}\n{body}" }
 }
 
-fn failed_check_lines(sheet: Sheet, made: Check) -> Text {
-  shown = workings.of_formula(sheet, made.pipe, made.formula)
-  "{sheet.field.pipe_name(made.pipe)}: {made.title}\n{shown}"
+// The entries of the sections that need the reader's attention. Each is one or more whole lines.
+type Troubles { failed: List<Text> = [], problems: List<Text>, left_open: List<Text> = [] }
+
+fn Troubles.new(sheet: Sheet, assessed: Assessment) -> Troubles {
+  var troubles = Troubles {
+    problems: assessed.problem_cells.map(cell => explain.write(sheet, cell, :this_pipe).text),
+  }
+
+  for made in assessed.verdicts.unpassed { troubles.add_check(sheet, made) }
+  for it in assessed.bill.omissions {
+    troubles.add_fault(sheet, it.pipe, "material \"{it.written_name}\"", it.formula, it.fault)
+  }
+
+  for line in assessed.bill.lines {
+    if line.quantity is none {
+      troubles.problems.push("{line.product.label}: the total is too large, beyond 10^15\n")
+    }
+  }
+
+  troubles
 }
 
-fn problem_lines(sheet: Sheet, problem: Problem) -> Text {
-  match problem {
-    :figure(cell) => explain.write(sheet, cell, :this_pipe).text
-    :formula(it, reason) =>
-      "{describe(sheet, it)}: {reason}\n{workings.of_formula(sheet, it.pipe, it.formula)}"
-    :total_too_large(label) => "{label}: the total is too large, beyond 10^15\n"
+fn Troubles.add_check(edit self, sheet: Sheet, made: Check) {
+  match made.verdict {
+    :passed => {}
+    :failed => {
+      shown = workings.of_formula(sheet, made.pipe, made.formula)
+      @failed.push("{sheet.field.pipe_name(made.pipe)}: {made.title}\n{shown}")
+    }
+    :undecided(fault) => @add_fault(sheet, made.pipe, "check \"{made.title}\"", made.formula, fault)
   }
 }
 
-// Returns none if the fault is its own, since it's then listed as a problem.
-fn left_open_line(sheet: Sheet, unanswered: Unanswered) -> Text? {
-  :blocked(cause) = unanswered.fault else return none
-  "{describe(sheet, unanswered)}: depends on {sheet.field.cell_name(cause)}\n"
-}
-
-fn describe(sheet: Sheet, unanswered: Unanswered) -> Text {
-  pipe = sheet.field.pipe_name(unanswered.pipe)
-  match unanswered.subject {
-    :check(title) => "{pipe}, check \"{title}\""
-    :material(written_name) => "{pipe}, material \"{written_name}\""
+fn Troubles.add_fault(
+  edit self,
+  sheet: Sheet,
+  pipe: Size,
+  what: Str,
+  formula: Formula,
+  fault: Fault,
+) {
+  name = sheet.field.pipe_name(pipe)
+  match fault {
+    :problem(reason) =>
+      @problems.push("{name}, {what}: {reason}\n{workings.of_formula(sheet, pipe, formula)}")
+    :blocked(cause) =>
+      @left_open.push("{name}, {what}: depends on {sheet.field.cell_name(cause)}\n")
   }
 }
 

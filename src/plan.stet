@@ -11,7 +11,6 @@ pub data Plan { pipes: List<Pipe>, tree: Tree }
 pub data Pipe {
   name: Text,
   kind: Size,           // its position among the rules' kinds
-  into: Text?,          // the name of the pipe below
   given: List<Value?>,  // what the plan says for each of the kind's attributes
   line: Int,
 }
@@ -28,8 +27,7 @@ pub fn read(text: Str, rules: Rules) -> Plan {
   reader = rows.open(text) else fail no_pipes
   reader.check_heading(layout_columns, column => objection(column, rules))
   roster = read_pipes(reader, rules)
-  below = roster.pipes.map(pipe => roster.below(pipe))
-  tree = Tree.new(below) catch problem { fail describe(problem, roster.pipes) }
+  tree = roster.join()
   Plan { pipes: roster.pipes, tree }
 }
 
@@ -52,23 +50,29 @@ fn objection(column: Str, rules: Rules) -> Text? {
   "no kind of pipe has an input called {column}"
 }
 
-// The pipes before they're joined, and the position of each one's name.
-type Roster { pipes: List<Pipe> = [], positions: Map<Text, Size> = Map() }
+// The pipes before they're joined. `targets` has each one's name and its `into`, in the same order.
+type Roster { pipes: List<Pipe> = [], targets: Map<Text, Text?> = Map() }
 
-fn Roster.add(edit self, take pipe: Pipe) {
-  if @positions.get(pipe.name) is some(first) {
+fn Roster.add(edit self, take pipe: Pipe, take into: Text?) {
+  if @targets.position(pipe.name) is some(first) {
     fail pipe.mistake("{pipe.name} is already on line {@pipes[first].line}")
   }
 
-  @positions[pipe.name] = @pipes.size
+  @targets[pipe.name] = into
   @pipes.push(pipe)
 }
 
+fn Roster.join(self) -> Tree {
+  below = List.filled_by(@pipes.size, at => @below(at))
+  Tree.new(below) catch problem { fail describe(problem, @pipes) }
+}
+
 // Returns none for a pipe at the outlet.
-fn Roster.below(self, pipe: Pipe) -> Size? {
-  name = try pipe.into
-  @positions.get(name)
-    else fail pipe.mistake("{pipe.name} drains into {name}, which isn't in the plan")
+fn Roster.below(self, at: Size) -> Size? {
+  into = try @targets.value_at(at)
+  pipe = @pipes[at]
+  @targets.position(into)
+    else fail pipe.mistake("{pipe.name} drains into {into}, which isn't in the plan")
 }
 
 fn Pipe.mistake(self, take message: Text) -> Mistake { Mistake { line: @line, message } }
@@ -80,16 +84,16 @@ fn read_pipes(reader: rows.Reader, rules: Rules) -> Roster {
   gaps = rules.kinds.map(kind => kind.gap())
   body = reader.body()
   var roster = Roster {}
-  roster.positions.reserve(body.size)
   for done, line in body {
     invariant roster.pipes.map(pipe => pipe.line) == body[..done].filter(it => reader.has_row(it))
 
-    pipe = read_pipe(reader.row(line) else continue, rules)
+    row = reader.row(line) else continue
+    pipe = read_pipe(row, rules)
     if gaps[pipe.kind] is some(gap) {
       fail pipe.mistake("{pipe.name} can't be of this kind, as {gap.message}")
     }
 
-    roster.add(pipe)
+    roster.add(pipe, row.cells.get("into"))
   }
 
   roster
@@ -107,7 +111,7 @@ fn read_pipe(row: Row, rules: Rules) -> Pipe {
   }
 
   given = kind.attributes.map(attribute => read_input(row, name, attribute))
-  Pipe { name, kind: at, into: row.cells.get("into"), given, line: row.line }
+  Pipe { name, kind: at, given, line: row.line }
 }
 
 fn read_input(row: Row, pipe: Str, attribute: Attribute) -> Value? {

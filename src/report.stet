@@ -22,7 +22,7 @@ pub fn write(sheet: Sheet) -> Output {
     materials_table(assessed.bill),
     section("FAILED CHECKS", troubles.failed.join("\n")),
     section("COULDN'T BE WORKED OUT", troubles.problems.join("\n")),
-    section("LEFT OPEN", troubles.left_open.join("")),
+    section("LEFT OPEN", troubles.left_open),
     assessed.summary(),
   ]
   Output {
@@ -35,8 +35,8 @@ fn section(title: Str, body: Str) -> Text {
   if body.is_empty() { "" } else { "{title}\n{body}" }
 }
 
-// The entries of the sections that need the reader's attention. Each is one or more whole lines.
-type Troubles { failed: List<Text> = [], problems: List<Text>, left_open: List<Text> = [] }
+// The sections that need the reader's attention. Each entry is one or more whole lines.
+type Troubles { failed: List<Text> = [], problems: List<Text>, left_open: Text = "" }
 
 fn Troubles.new(sheet: Sheet, assessed: Assessment) -> Troubles {
   var troubles = Troubles {
@@ -80,8 +80,7 @@ fn Troubles.add_fault(
   match fault {
     :problem(reason) =>
       @problems.push("{name}, {what}: {reason}\n{workings.of_formula(sheet, pipe, formula)}")
-    :blocked(cause) =>
-      @left_open.push("{name}, {what}: depends on {sheet.field.cell_name(cause)}\n")
+    :blocked(cause) => @left_open.add("{name}, {what}: depends on {sheet.field.cell_name(cause)}\n")
   }
 }
 

@@ -20,7 +20,7 @@ pub fn Assessment.new(sheet: Sheet) -> Assessment {
   claim identical(result.bill, materials.add_up(sheet))
   claim result.is_sound
     == (knows_every_figure(sheet)
-      and passes_every_check(sheet, sheet.field.pipe_count())
+      and passes_every_check(sheet)
       and materials.add_up(sheet).is_complete())
 
   verdicts = make_checks(sheet)
@@ -41,23 +41,18 @@ spec fn knows_every_figure(sheet: Sheet) -> Bool {
   not any cell in 0..sheet.field.cell_count() { sheet.outcome(cell) is :unknown(_) }
 }
 
-// This is about the first `pipe_count` pipes.
-spec fn passes_every_check(sheet: Sheet, pipe_count: Size) -> Bool {
-  every pipe in 0..pipe_count {
+spec fn passes_every_check(sheet: Sheet) -> Bool {
+  every pipe in 0..sheet.field.pipe_count() {
     checks.at_pipe(sheet, pipe) returns _
       and every made in checks.at_pipe(sheet, pipe) { made.verdict is :passed }
   }
 }
 
 fn make_checks(sheet: Sheet) -> Verdicts {
-  claim result.unpassed.is_empty() == passes_every_check(sheet, sheet.field.pipe_count())
+  claim result.unpassed.is_empty() == passes_every_check(sheet)
 
   var verdicts = Verdicts {}
-  for pipe in 0..sheet.field.pipe_count() {
-    invariant verdicts.unpassed.is_empty() == passes_every_check(sheet, pipe)
-
-    verdicts.add(checks.at_pipe(sheet, pipe))
-  }
+  for pipe in 0..sheet.field.pipe_count() { verdicts.add(checks.at_pipe(sheet, pipe)) }
 
   verdicts
 }

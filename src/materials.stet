@@ -12,11 +12,7 @@ pub fn add_up(sheet: Sheet) -> Bill {
   claim are_measured(sheet, result.entries)
 
   var tally = Tally.new()
-  for pipe in 0..sheet.field.pipe_count() {
-    invariant covers_first(sheet, tally.entries, pipe) and are_measured(sheet, tally.entries)
-
-    add_pipe(edit tally, sheet, pipe)
-  }
+  for pipe in 0..sheet.field.pipe_count() { add_pipe(edit tally, sheet, pipe) }
 
   tally.bill()
 }

@@ -56,7 +56,7 @@ fn typed(cell: Str) -> Text {
   if cell.has(',') or cell.has('"') { in_quotes(cell) } else { cell }
 }
 
-table Remark     | in_row: Str            | in_heading: Str  | is_refused: Bool {
+table Remark     | in_row: Str            | in_heading: Str  | is_stray: Bool {
   blank          | ""                     | "#"              | false
   a_kind         | "main"                 | "# main"         | false
   a_number       | "12"                   | "# 12"           | false
@@ -75,19 +75,13 @@ table Remark     | in_row: Str            | in_heading: Str  | is_refused: Bool 
 
 // Most remarks are good, so that a long file is often accepted.
 fn draw_remark(edit rng: Rng) -> Remark {
-  may_be_bad = rng.below(4) == 0
-  choices = Remark.all.filter(remark => may_be_bad or not remark.is_refused)
+  may_be_stray = rng.below(4) == 0
+  choices = Remark.all.filter(remark => may_be_stray or not remark.is_stray)
   choices[rng.below(choices.size)]
 }
 
 // A file that's being typed, and what should be read from it.
-type Draft {
-  file: File,
-  names: Names,
-  lines: List<List<Text>>,
-  expected: List<List<Text>> = [],
-  first_bad_line: Int? = none,
-}
+type Draft { file: File, names: Names, lines: List<List<Text>>, expected: List<List<Text>> = [] }
 
 fn Draft.new(file: File, names: Names) -> Draft { Draft { file, names, lines: [file.columns()] } }
 
@@ -103,18 +97,38 @@ fn Draft.add_blank_row(edit self) { @lines.push(@file.columns().map(_ => Text(""
 fn Draft.add_remark(edit self, column: Int, remark: Remark) {
   line = @lines.size
   @lines[line - 1].insert(column, if line == 1 { remark.in_heading } else { remark.in_row })
-  if remark.is_refused and @first_bad_line is none { @first_bad_line = line }
+}
+
+// Two stray quote marks on one line can make a good cell, so the csv library splits each line.
+fn Draft.first_bad_line(self) -> Int? {
+  heading = as_one_line(@lines[0]) else return 1
+  missing = @file.columns().filter(column => not heading.has(column))
+  if missing.any(column => column is not "length" | "soil") { return 1 }
+  if not missing.is_empty() { return 2 }  // An input is only missed when a pipe needs it.
+  for at, line in @lines {
+    cells = as_one_line(line) else return at + 1
+    if cells.size != heading.size and cells.any(cell => cell.size > 0) { return at + 1 }
+  }
+
+  none
+}
+
+fn as_one_line(typed_cells: [Text]) -> List<Text>? {
+  written = typed_cells.join(",")
+  if written.has('\n') or written.has('\r') { return none }
+  found = csv.rows(written, ',') catch _ { return none }
+  found[0]
 }
 
 fn Draft.expect_read_as_typed(self, ending: Str) {
   text = @lines.map(cells => "{cells.join(",")}{ending}").join("")
   found = @file.read_back(text) catch mistake {
-    expect mistake.line == @first_bad_line
+    expect mistake.line == @first_bad_line()
     return
   }
 
   expect found == @expected
-  expect @first_bad_line is none
+  expect @first_bad_line() is none
 }
 
 test "each line is its own pipe or pack, or the first with a stray quote is refused" (seed: u64) {
@@ -143,6 +157,17 @@ test "so it is for any run of remarks, in each column" (remarks: List<Remark>) {
   }
 
   draft.expect_read_as_typed("\n")
+}
+
+test "stray quotes that pair up within a line make one remark, and lose no row" {
+  paired: List<Text> = [`material,unit,pack,"#,#6",holds,price`, `tile,m,roll,"wet,6",100,500`]
+  expect File.price_list.answer(paired) == :accepted([["tile", "m", "roll", "100", "500"]])
+  expect File.price_list.answer(paired + [Text("tile,m,coil,a,b,75,190")])
+    == :refused(Mistake { line: 3, message: "this row has 7 cells, but the heading has 6" })
+  expect File.plan.answer([`pipe,kind,into,"#,#6",length,soil`, `0,main,,,"ask,`])
+    is :refused(Mistake { line: 2, .. })
+  expect File.plan.answer([`pipe,kind,into,length,"# a,soil,#6"`, "0,main,,100,,wet sand,main"])
+    == :refused(Mistake { line: 2, message: "this row has 7 cells, but the heading has 5" })
 }
 
 // Returns a heading and its rows, with remarks. About half of the files have a slip in one cell.

@@ -41,7 +41,8 @@ These are the ones that neither SPEC.md nor README.md gives.
   rounded.
 - A catalog's cells have spaces between them, and a minus sign has none after it. It can't list a
   size twice, so a lookup has no ties.
-- A kind that others are `like` may read attributes that only they define. No pipe can then be of it.
+- A kind that others are `like` may read attributes that only they define. No pipe can then be of
+  that kind.
 
 ### Formulas
 - The program has no units, so the formulas decide whether a length is in metres or in feet.
